@@ -1,0 +1,15 @@
+# Notes
+
+## Open questions about the spec
+- Does a shuffle that exactly equals the real peak "beat" it? Ties are common with wilting scores. A verdict counts `beat` and `tied` separately, and both count against a link, which is the cautious choice.
+- Can a marker be unknown for a plant, or come from both parents? The spec says that she knows which parent, so only `A` and `B` are accepted.
+- Should a close case also inherit the unused *budget* of a hopeless one? Its counts would then depend on the other calls. So it inherits only their time on the processor, and its budget is its own.
+- Does each region need a verdict of its own? The spec speaks of one real peak, so only a trait's highest peak is judged, and the other regions are leads.
+
+## Rules that must always hold
+1. A measurement is never shuffled out of its growing plot, lost or doubled.
+2. A plant that I didn't measure is left out, and never counted as zero. Every plant that I did measure is used, even if it measured zero.
+3. My verdict says exactly how many shuffles ran, and how many of them beat or tied the real peak.
+4. The same call with the same seed gives me the same counts, however busy the server is.
+5. Shuffling stops as soon as my trait is decided, and its turns go to the calls that are still uncertain.
+6. I'm never told "linked" or "hopeless" unless the counts support it. If the budget runs out first, I'm told "undecided".
