@@ -1,0 +1,46 @@
+// These tests run the real main on a simulated network and clock.
+import server/scenarios { checkpoint, send_sigterm, wait, write_bytes, write_bytes_until }
+
+fn with_server(scenario: fn()) {
+  scenarios.run(main, settings: ["--listen", "127.0.0.1:8090"], scenario)
+}
+
+// Sends text on the named connection, and returns the lines that arrive before the server closes
+// it.
+fn call(connection: Str, text: Str) -> List<Text> {
+  reply = write_bytes_until(connection, text, 30s, _ => false)
+  expect reply.is_closed()
+  reply.bytes().utf8_lossy().lines().map(line => "{line}")
+}
+
+test "a call may arrive in pieces" with scenarios {
+  with_server(() => {
+    expect write_bytes("a", "plots n n s\r\nmarker m1 1 0 A", 1s).bytes() == ""
+    expect call("a", "BA\r\nscan\r\n") == ["started plants=3 markers=1"]
+  })
+}
+
+test "a bad line ends the call, and is named" with scenarios {
+  with_server(() => {
+    expect call("a", "plots n n s\n\nmarker m1 1 0 AB\nscan\n")
+      == ["error bad_request line 3: got 2 parents for 3 plants"]
+  })
+}
+
+test "a caller who goes silent is told so" with scenarios {
+  with_server(() => {
+    _ = write_bytes("a", "plots n n\n", 1s)
+    wait(50s)
+    expect call("a", "") == ["error timed_out the call took too long to arrive"]
+  })
+}
+
+test "a shutdown doesn't wait for a caller who hasn't begun" with scenarios {
+  with_server(() => {
+    _ = write_bytes("a", "", 1s)
+    since = checkpoint()
+    send_sigterm()
+    expect since.exit_codes() == [0]
+    expect checkpoint().at - since.at < 1000
+  })
+}

@@ -1,0 +1,42 @@
+import ./samples { parse }
+
+test "comments, blank lines and tabs are allowed" {
+  study = parse("# a trial\n\nplots\tn  s\nmarker m1 X 2.5 AB\nscan").study
+  expect study.plot_of == ["n", "s"]
+  expect study.markers.map(marker => (marker.name, marker.chromosome, marker.position))
+    == [("m1", "X", 2.5)]
+}
+
+fn refusal(call: Str) -> Text {
+  _ = parse(call) catch invalid { return invalid.reason }
+  "accepted"
+}
+
+test "a bad study is refused with the reason" {
+  expect refusal("hello") == "expected plots, marker or scan"
+  expect refusal(each("marker m 1 0 AB", "scan")) == "send the plots first"
+  expect refusal("plots") == "a study has 1 to 5000 plants"
+  expect refusal("plots n NA") == "a plant's plot can't be NA"
+  expect refusal("plots n\nplots n") == "the plots were already sent"
+  expect refusal("plots n\nscan") == "send a marker before the scan"
+  expect refusal("plots {each("x".repeat(65), "a\u{1b}b")}")
+    == "a name has to be printable, and at most 64 bytes"
+}
+
+test "a bad marker is refused with the reason" {
+  expect refusal("plots n n\nmarker m 1 AB") == "expected marker NAME CHROMOSOME POSITION PARENTS"
+  expect refusal("plots n n\nmarker m 1 0 ABA") == "got 3 parents for 2 plants"
+  expect refusal("plots n n\nmarker m 1 0 {each("AH", "A-", "ab")}")
+    == "each parent has to be A or B"
+  expect refusal("plots n n\nmarker m 1 {each("x", "inf", "NaN")} AB")
+    == "a position has to be a number"
+  expect refusal("plots n n\nmarker m 1 0 AB\nmarker m 2 0 BA") == "marker m was already sent"
+}
+
+test "no line makes the reader panic" (start: u8, rest: List<u8>) {
+  var reader = Reader()
+  _ = reader.add_line("plots n s")
+  _ = reader.add_line("marker m 1 0 AB")
+  starts = ["", "plots ", "marker ", "scan "]
+  _ = reader.add_line(concat([starts[start % starts.size], rest])) catch _ { none }
+}

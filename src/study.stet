@@ -1,0 +1,65 @@
+// What is known about the plants before any trait is measured: their plots and their markers.
+import bitset { BitSet }
+
+pub const max_plants = 5_000
+pub const max_markers = 100_000
+pub const max_genotypes = 50_000_000  // plants times markers
+
+// A plant is known by its position in the call's lines, counted from 0.
+pub type Plant = Int where 0 <= it < max_plants
+
+pub data Marker {
+  name: Text,
+  chromosome: Text,
+  position: F64,
+  from_b: BitSet,  // The plants that inherited it from parent B. The others have it from A.
+}
+
+pub type Study {
+  pub readonly plot_of: List<Text>,  // each plant's plot
+  pub readonly markers: List<Marker> = [],
+  marker_names: Set<Text> = Set(),
+} where 1 <= plot_of.size <= max_plants
+
+// What's wrong with a caller's data, in words for the caller.
+pub data Invalid { reason: Text }
+
+pub fn Study.new(take plot_of: List<Text>) -> Study {
+  if not (1 <= plot_of.size <= max_plants) {
+    fail Invalid { reason: "a study has 1 to {max_plants} plants" }
+  }
+
+  Study { plot_of }
+}
+
+pub fn Study.plant_count(self) -> Size { @plot_of.size }
+
+// `parents` has an A or a B for each plant.
+pub fn Study.add_marker(edit self, name: Str, chromosome: Str, position: F64, parents: Str) {
+  from_b = plants_from_b(parents)
+  if parents.size != @plant_count() {
+    fail Invalid { reason: "got {parents.size} parents for {@plant_count()} plants" }
+  }
+
+  room = min(max_markers, max_genotypes / @plant_count())
+  if @markers.size >= room {
+    fail Invalid { reason: "a study of {@plant_count()} plants has at most {room} markers" }
+  }
+
+  if not @marker_names.add(name) { fail Invalid { reason: "marker {name} was already sent" } }
+  @markers.push(Marker { name, chromosome, position, from_b })
+}
+
+fn plants_from_b(parents: Str) -> BitSet {
+  if parents.skip(0, parent_letters) < parents.size {
+    fail Invalid { reason: "each parent has to be A or B" }
+  }
+
+  BitSet.of_words(parents.bytes.chunks(64).map(letters => {
+    var word: u64 = 0
+    for bit, letter in letters { word |= u64(Int(letter == 'B')) << bit }
+    word
+  }))
+}
+
+const parent_letters = ascii_set("AB")
