@@ -16,7 +16,8 @@ fn call(connection: Str, text: Str) -> List<Text> {
 test "a call may arrive in pieces" with scenarios {
   with_server(() => {
     expect write_bytes("a", "plots n n s\r\nmarker m1 1 0 A", 1s).bytes() == ""
-    expect call("a", "BA\r\nscan\r\n") == ["started plants=3 markers=1"]
+    expect call("a", "BA\r\ntrait depth 0 1.5 NA\r\nscan\r\n")[0]
+      == "started trait=depth measured=2 missing=1 plots=1 markers=1"
   })
 }
 

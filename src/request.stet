@@ -1,13 +1,21 @@
 // Reads the lines of a call. README.md describes them.
+import ./measurements { Plot, Reading }
 import ./study { Invalid, Study }
 
 const max_name_size = 64
 
 // A whole call, ready to scan.
-pub data Request { study: Study }
+pub data Request { study: Study, measured: Trait }
+
+pub data Trait { name: Text, readings: List<Reading?> }
+
+// Returns the measured plants, grouped by plot.
+pub fn Request.plots(self) -> List<Plot> {
+  measurements.group_by_plot(@study.plot_of, measurements.to_values(@measured.readings))
+}
 
 // The part of a call that has arrived so far.
-pub type Reader { study: Study? = none }
+pub type Reader { study: Study? = none, measured: Trait? = none }
 
 pub fn Reader.new() -> Reader { Reader {} }
 
@@ -20,8 +28,9 @@ pub fn Reader.add_line(edit self, bytes: [u8]) -> Request? {
   match try words.first() {
     "plots" => @add_plots(words[1..])
     "marker" => @add_marker(words[1..])
+    "trait" => @add_trait(words[1..])
     "scan" => return @finish()
-    else => fail Invalid { reason: "expected plots, marker or scan" }
+    else => fail Invalid { reason: "expected plots, marker, trait or scan" }
   }
 
   none
@@ -43,10 +52,23 @@ fn Reader.add_marker(edit self, words: [Str]) {
   study.add_marker(parse_name(name), parse_name(chromosome), position, parents)
 }
 
+fn Reader.add_trait(edit self, words: [Str]) {
+  study = @study else fail Invalid { reason: "send the plots first" }
+  if @measured is not none { fail Invalid { reason: "a call has only one trait" } }
+  name = words.first() else fail Invalid { reason: "expected trait NAME MEASUREMENT..." }
+  readings = words[1..].map(word => parse_reading(word))
+  if readings.size != study.plant_count() {
+    fail Invalid { reason: "got {readings.size} measurements for {study.plant_count()} plants" }
+  }
+
+  @measured = Trait { name: parse_name(name), readings }
+}
+
 fn Reader.finish(edit self) -> Request {
   study = @study.take() else fail Invalid { reason: "send the plots first" }
   if study.markers.is_empty() { fail Invalid { reason: "send a marker before the scan" } }
-  Request { study }
+  measured = @measured.take() else fail Invalid { reason: "send the trait before the scan" }
+  Request { study, measured }
 }
 
 // Names come back in the replies, so they mustn't hold anything that could pass for a line break.
@@ -56,6 +78,14 @@ fn parse_name(word: Str) -> Text {
   }
 
   word
+}
+
+fn parse_reading(word: Str) -> Reading? {
+  claim if word == "NA" { succeeds and result is none } else { fails or result is not none }
+
+  if word == "NA" { return none }
+  if parse_number(word) is some(number) and Reading.of(number) is some(reading) { return reading }
+  fail Invalid { reason: "a measurement has to be NA, or a number under 1e15 in size" }
 }
 
 fn parse_number(word: Str) -> F64? {

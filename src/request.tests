@@ -1,7 +1,7 @@
 import ./samples { parse }
 
 test "comments, blank lines and tabs are allowed" {
-  study = parse("# a trial\n\nplots\tn  s\nmarker m1 X 2.5 AB\nscan").study
+  study = parse("# a trial\n\nplots\tn  s\nmarker m1 X 2.5 AB\ntrait t 1 2\nscan").study
   expect study.plot_of == ["n", "s"]
   expect study.markers.map(marker => (marker.name, marker.chromosome, marker.position))
     == [("m1", "X", 2.5)]
@@ -13,8 +13,8 @@ fn refusal(call: Str) -> Text {
 }
 
 test "a bad study is refused with the reason" {
-  expect refusal("hello") == "expected plots, marker or scan"
-  expect refusal(each("marker m 1 0 AB", "scan")) == "send the plots first"
+  expect refusal("hello") == "expected plots, marker, trait or scan"
+  expect refusal(each("marker m 1 0 AB", "trait t 1", "scan")) == "send the plots first"
   expect refusal("plots") == "a study has 1 to 5000 plants"
   expect refusal("plots n NA") == "a plant's plot can't be NA"
   expect refusal("plots n\nplots n") == "the plots were already sent"
@@ -33,10 +33,20 @@ test "a bad marker is refused with the reason" {
   expect refusal("plots n n\nmarker m 1 0 AB\nmarker m 2 0 BA") == "marker m was already sent"
 }
 
+test "a bad trait is refused with the reason" {
+  study = "plots n n\nmarker m 1 0 AB"
+  expect refusal("{study}\nscan") == "send the trait before the scan"
+  expect refusal("{study}\ntrait") == "expected trait NAME MEASUREMENT..."
+  expect refusal("{study}\ntrait t 1 2 3") == "got 3 measurements for 2 plants"
+  expect refusal("{study}\ntrait t 1 2\ntrait u 1 2") == "a call has only one trait"
+  expect refusal("{study}\ntrait t 1 {each("-", ".", "na", "NaN", "inf", "1,5", "-1e15")}")
+    == "a measurement has to be NA, or a number under 1e15 in size"
+}
+
 test "no line makes the reader panic" (start: u8, rest: List<u8>) {
   var reader = Reader()
   _ = reader.add_line("plots n s")
   _ = reader.add_line("marker m 1 0 AB")
-  starts = ["", "plots ", "marker ", "scan "]
+  starts = ["", "plots ", "marker ", "trait t ", "scan "]
   _ = reader.add_line(concat([starts[start % starts.size], rest])) catch _ { none }
 }

@@ -2,6 +2,7 @@
 import net
 import tasks
 import server/listener { Connection }
+import ./replies
 import ./request { Reader, Request }
 
 const max_line_size = 512 << 10  // enough for the longest plot name for every plant
@@ -16,9 +17,7 @@ pub const options: listener.Options = listener.Options {
 
 pub fn handle_connection(edit connection: Connection) {
   request = read_request(edit connection) else return
-  connection.send(
-    "started plants={request.study.plant_count()} markers={request.study.markers.size}\n"
-  )
+  connection.send(replies.started(request))
 }
 
 // Returns none if a line was bad, once the caller has been told why.

@@ -12,7 +12,7 @@ fn main() {
   if Exec.stream(server, :output)?.next() is none { panic("the server didn't start") }
 
   caller = net.connect("127.0.0.1", port)
-  caller.add("plots n n\nmarker m 1 0 AB\nscan\n".bytes)
+  caller.add("plots n n\nmarker m 1 0 AB\ntrait t 1 2\nscan\n".bytes)
   if not (caller.next() else []).starts_with("started ") { panic("the call didn't start") }
 
   if exec.stop(server, :term, 15s) is not :exited(0) { panic("the server didn't stop cleanly") }

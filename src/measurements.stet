@@ -1,0 +1,97 @@
+// A trait's measurements, as whole numbers, grouped by plot.
+import ./study { Plant, max_plants }
+
+pub const max_value = 999_999_999_999_999
+
+// A measurement as it was sent.
+pub type Reading = F64 where it.abs() <= F64(max_value)
+
+// A measurement in units of its trait's last decimal place. Sums of these are exact, so a tie
+// between two arrangements doesn't depend on the order in which they were added up.
+pub type Value = Int where -max_value <= it <= max_value
+
+// The plants of one plot that were measured, and what each of them measured.
+pub data Plot { name: Text, plants: List<Plant>, values: List<Value> }
+  where plants.size == values.size
+
+// Moves the decimal point of every reading by the same number of places, which changes no score.
+pub fn to_values(readings: [Reading?]) -> List<Value?> {
+  claim result.size == readings.size
+  claim every plant, reading in readings { (result[plant] is none) == (reading is none) }
+
+  scale = decimal_scale(readings)
+  readings.map(reading => reading.map(number => to_value(number, scale)))
+}
+
+// Returns the power of ten that keeps 15 digits of the largest reading. A float holds that many
+// digits exactly, and powers of ten up to 1e22.
+fn decimal_scale(readings: [Reading?]) -> F64 {
+  var scale = 1e22
+  for reading in readings {
+    number = reading else continue
+    while (number.abs() * scale).round() > F64(max_value) { scale /= 10.0 }
+  }
+
+  scale
+}
+
+fn to_value(reading: Reading, scale: F64) -> Value {
+  (reading * scale).round().to_int(-max_value, max_value) else panic("the scale fits every reading")
+}
+
+pub fn group_by_plot(plot_of: [Text], values: [Value?]) -> List<Plot> {
+  require plot_of.size == values.size, values.size <= max_plants
+
+  // A plot holds only plants that grew there and were measured, each with its own measurement.
+  claim every plot in result {
+    every at, plant in plot.plants {
+      plot_of.get(plant) == plot.name and plant < values.size and values[plant] == plot.values[at]
+    }
+  }
+
+  // No measured plant is left out.
+  claim every plant, value in values {
+    value is none or any plot in result { plot.plants.has(plant) }
+  }
+
+  // No plot is split in two, and no plant is listed twice.
+  claim every j in 0..result.size {
+    every i in 0..j { result[i].name != result[j].name }
+  }
+
+  claim every plot in result {
+    every at in 1..plot.plants.size { plot.plants[at - 1] < plot.plants[at] }
+  }
+
+  var plots = List<Plot>()
+  for plant, name in plot_of {
+    invariant every plot in plots { plot == plot_named(plot.name, plot_of, values) }
+    invariant every earlier in 0..plant {
+      values[earlier] is none or any plot in plots { plot.plants.has(earlier) }
+    }
+
+    if values[plant] is not none and not plots.any(plot => plot.name == name) {
+      plots.push(plot_named(name, plot_of, values))
+    }
+  }
+
+  plots
+}
+
+fn plot_named(name: Str, plot_of: [Text], values: [Value?]) -> Plot {
+  require plot_of.size == values.size, values.size <= max_plants
+  claim result.name == name
+  claim every plant, value in values {
+    if value is not none and plot_of[plant] == name { result.plants.has(plant) }
+  }
+
+  var plants = List<Plant>(), measured = List<Value>()
+  for plant in 0..values.size {
+    if values[plant] is some(value) and plot_of[plant] == name {
+      plants.push(plant)
+      measured.push(value)
+    }
+  }
+
+  Plot { name, plants, values: measured }
+}
