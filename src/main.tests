@@ -17,7 +17,21 @@ test "a call may arrive in pieces" with scenarios {
   with_server(() => {
     expect write_bytes("a", "plots n n s\r\nmarker m1 1 0 A", 1s).bytes() == ""
     expect call("a", "BA\r\ntrait depth 0 1.5 NA\r\nscan\r\n")[0]
-      == "started trait=depth measured=2 missing=1 plots=1 markers=1"
+      == "started trait=depth measured=2 missing=1 markers=1 skipped=0"
+  })
+}
+
+test "a call reports its peak, and the markers that it couldn't score" with scenarios {
+  with_server(() => {
+    study = "plots n n n n\nmarker m1 1 0 ABAB\nmarker m2 2 7.5 AABB\nmarker m3 2 9 AAAA"
+    expect call("a", "{study}\ntrait depth 1 2 5 6\nscan\n")[..2] == [
+      "started trait=depth measured=4 missing=0 markers=2 skipped=1",
+      "peak marker=m2 chromosome=2 position=7.5 lod=2.461",
+    ]
+    expect call("b", "{study}\ntrait wilting 0 0 3 3\nscan\n")[1]
+      == "peak marker=m2 chromosome=2 position=7.5 lod=Infinity"
+    expect call("c", "{study}\ntrait wilting 3 3 NA 3\nscan\n")
+      == ["error untestable no plot has two different measurements"]
   })
 }
 

@@ -1,17 +1,30 @@
 // The lines that the server sends. README.md describes them.
 import ./request { Request }
+import ./study { Marker }
+import ./survey { Scored, Survey }
 
-pub fn started(request: Request) -> Text {
-  plots = request.plots()
-  measured = plots.sum(plot => plot.plants.size)
+pub fn started(request: Request, survey: Survey) -> Text {
+  readings = request.measured.readings
   line([
     "started",
     "trait={request.measured.name}",
-    "measured={measured}",
-    "missing={request.study.plant_count() - measured}",
-    "plots={plots.size}",
-    "markers={request.study.markers.size}",
+    "measured={readings.count(reading => reading is not none)}",
+    "missing={readings.count(reading => reading is none)}",
+    "markers={survey.scored.size}",
+    "skipped={request.study.markers.size - survey.scored.size}",
   ])
+}
+
+pub fn peak(markers: [Marker], scored: Scored) -> Text {
+  line(["peak", marker_fields(markers, scored)])
+}
+
+pub fn error(code: Str, reason: Str) -> Text { line(["error", code, reason]) }
+
+fn marker_fields(markers: [Marker], scored: Scored) -> Text {
+  marker = markers[scored.marker]
+  place = "chromosome={marker.chromosome} position={marker.position}"
+  "marker={marker.name} {place} lod={scored.lod.to_fixed(3)}"
 }
 
 fn line(words: [Text]) -> Text { words.join(" ") + "\n" }

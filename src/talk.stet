@@ -1,9 +1,12 @@
 // Handles one connection, which carries one call.
+import cores
 import net
 import tasks
 import server/listener { Connection }
 import ./replies
 import ./request { Reader, Request }
+import ./score { Scorer }
+import ./survey { Survey, Untestable }
 
 const max_line_size = 512 << 10  // enough for the longest plot name for every plant
 
@@ -17,7 +20,18 @@ pub const options: listener.Options = listener.Options {
 
 pub fn handle_connection(edit connection: Connection) {
   request = read_request(edit connection) else return
-  connection.send(replies.started(request))
+  markers = request.study.markers
+  survey = compute(() => Survey(markers, Scorer(request.plots()))) catch Untestable(untestable) {
+    return connection.send(replies.error("untestable", untestable.reason))
+  }
+
+  connection.send(replies.started(request, survey))
+  connection.send(replies.peak(markers, survey.peak))
+}
+
+// Runs long work on another thread, so that this one can serve the other connections.
+fn compute<R: Copy + Owned, E: Copy>(work: pure fn() -> R fails E) -> R {
+  cores.compute(work) else fail listener.EndReason.draining
 }
 
 // Returns none if a line was bad, once the caller has been told why.
@@ -28,7 +42,7 @@ fn read_request(edit connection: Connection) -> Request? {
     line = connection.read_line(max_line_size)
     line_number += 1
     request = reader.add_line(line) catch invalid {
-      connection.send("error bad_request line {line_number}: {invalid.reason}\n")
+      connection.send(replies.error("bad_request", "line {line_number}: {invalid.reason}"))
       return none
     }
 
@@ -37,11 +51,11 @@ fn read_request(edit connection: Connection) -> Request? {
 }
 
 pub fn send_goodbye(socket: net.Conn, reason: listener.EndReason) {
-  goodbye: Text = match reason {
-    :full => "error full the server has no room for another call\n"
-    :draining => "error shutting_down the server is stopping\n"
-    :idle => "error timed_out the call took too long to arrive\n"
-    :too_long => "error bad_request a line has at most {max_line_size} bytes\n"
+  goodbye = match reason {
+    :full => replies.error("full", "the server has no room for another call")
+    :draining => replies.error("shutting_down", "the server is stopping")
+    :idle => replies.error("timed_out", "the call took too long to arrive")
+    :too_long => replies.error("bad_request", "a line has at most {max_line_size} bytes")
     :stopped(_) | :closed | :aborted => return
   }
 

@@ -1,0 +1,33 @@
+// Scores every marker against the real measurements, and finds the peak.
+import ./score { Score, Scorer }
+import ./study { Marker }
+
+// A marker, by its index in the study, and its LOD.
+pub data Scored { marker: Size, lod: F64 }
+
+pub data Survey {
+  scored: List<Scored>,  // This leaves out the markers that have no score.
+  peak: Scored,          // the first of the highest
+  peak_score: Score,
+}
+
+pub table Untestable | reason: Str {
+  flat_trait         | "no plot has two different measurements"
+  flat_markers       | "no marker differs among the measured plants of any plot"
+}
+
+pub fn Survey.new(markers: [Marker], scorer: Scorer) -> Survey {
+  if not scorer.has_variation() { fail Untestable.flat_trait }
+
+  var scored = List<Scored>(), best: (Scored, Score)? = none
+  for index, marker in markers {
+    score = scorer.score(marker.from_b) else continue
+    entry = Scored { marker: index, lod: scorer.lod(score) }
+    scored.push(entry)
+    if best is some((_, highest)) and not score.beats(highest) { continue }
+    best = (entry, score)
+  }
+
+  (peak, peak_score) = best else fail Untestable.flat_markers
+  Survey { scored, peak, peak_score }
+}
