@@ -21,13 +21,16 @@ test "a call may arrive in pieces" with scenarios {
   })
 }
 
-test "a call reports its peak, and the markers that it couldn't score" with scenarios {
+test "a call reports its peak, its regions and the markers that it couldn't score" with scenarios {
   with_server(() => {
     study = "plots n n n n\nmarker m1 1 0 ABAB\nmarker m2 2 7.5 AABB\nmarker m3 2 9 AAAA"
-    expect call("a", "{study}\ntrait depth 1 2 5 6\nscan\n")[..2] == [
+    expect call("a", "{study}\ntrait depth 1 2 5 6\nscan\n")[..3] == [
       "started trait=depth measured=4 missing=0 markers=2 skipped=1",
       "peak marker=m2 chromosome=2 position=7.5 lod=2.461",
+      "region marker=m2 chromosome=2 position=7.5 lod=2.461 from=7.5 to=7.5",
     ]
+    expect not call("strict", "{study}\ntrait depth 1 2 5 6\nscan min_lod=3\n")
+      .any(line => line.starts_with("region"))
     expect call("b", "{study}\ntrait wilting 0 0 3 3\nscan\n")[1]
       == "peak marker=m2 chromosome=2 position=7.5 lod=Infinity"
     expect call("c", "{study}\ntrait wilting 3 3 NA 3\nscan\n")

@@ -1,4 +1,5 @@
 // The lines that the server sends. README.md describes them.
+import ./regions { Region }
 import ./request { Request }
 import ./study { Marker }
 import ./survey { Scored, Survey }
@@ -17,6 +18,10 @@ pub fn started(request: Request, survey: Survey) -> Text {
 
 pub fn peak(markers: [Marker], scored: Scored) -> Text {
   line(["peak", marker_fields(markers, scored)])
+}
+
+pub fn region(markers: [Marker], found: Region) -> Text {
+  line(["region", marker_fields(markers, found.best), "from={found.from}", "to={found.to}"])
 }
 
 pub fn error(code: Str, reason: Str) -> Text { line(["error", code, reason]) }

@@ -5,9 +5,11 @@ import ./study { Invalid, Study }
 const max_name_size = 64
 
 // A whole call, ready to scan.
-pub data Request { study: Study, measured: Trait }
+pub data Request { study: Study, measured: Trait, settings: Settings }
 
 pub data Trait { name: Text, readings: List<Reading?> }
+
+pub data Settings { min_lod: F64 = 2.0 }
 
 // Returns the measured plants, grouped by plot.
 pub fn Request.plots(self) -> List<Plot> {
@@ -29,7 +31,7 @@ pub fn Reader.add_line(edit self, bytes: [u8]) -> Request? {
     "plots" => @add_plots(words[1..])
     "marker" => @add_marker(words[1..])
     "trait" => @add_trait(words[1..])
-    "scan" => return @finish()
+    "scan" => return @finish(parse_settings(words[1..]))
     else => fail Invalid { reason: "expected plots, marker, trait or scan" }
   }
 
@@ -64,11 +66,27 @@ fn Reader.add_trait(edit self, words: [Str]) {
   @measured = Trait { name: parse_name(name), readings }
 }
 
-fn Reader.finish(edit self) -> Request {
+fn Reader.finish(edit self, settings: Settings) -> Request {
   study = @study.take() else fail Invalid { reason: "send the plots first" }
   if study.markers.is_empty() { fail Invalid { reason: "send a marker before the scan" } }
   measured = @measured.take() else fail Invalid { reason: "send the trait before the scan" }
-  Request { study, measured }
+  Request { study, measured, settings }
+}
+
+fn parse_settings(words: [Str]) -> Settings {
+  var settings = Settings {}, given = Set<Text>()
+  for word in words {
+    (name, some(value)) = word.cut('=') else fail Invalid { reason: "expected SETTING=VALUE" }
+    match name {
+      "min_lod" => settings.min_lod = parse_number(value)
+        else fail Invalid { reason: "min_lod has to be a number" }
+      else => fail Invalid { reason: "the only setting is min_lod" }
+    }
+
+    if not given.add(name) { fail Invalid { reason: "{name} is set twice" } }
+  }
+
+  settings
 }
 
 // Names come back in the replies, so they mustn't hold anything that could pass for a line break.

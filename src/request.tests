@@ -43,6 +43,13 @@ test "a bad trait is refused with the reason" {
     == "a measurement has to be NA, or a number under 1e15 in size"
 }
 
+test "a bad setting is refused with the reason" {
+  expect refusal("scan fast") == "expected SETTING=VALUE"
+  expect refusal("scan lod=3") == "the only setting is min_lod"
+  expect refusal("scan min_lod={each("", "NaN")}") == "min_lod has to be a number"
+  expect refusal("scan min_lod=1 min_lod=2") == "min_lod is set twice"
+}
+
 test "no line makes the reader panic" (start: u8, rest: List<u8>) {
   var reader = Reader()
   _ = reader.add_line("plots n s")

@@ -3,6 +3,7 @@ import cores
 import net
 import tasks
 import server/listener { Connection }
+import ./regions
 import ./replies
 import ./request { Reader, Request }
 import ./score { Scorer }
@@ -27,6 +28,9 @@ pub fn handle_connection(edit connection: Connection) {
 
   connection.send(replies.started(request, survey))
   connection.send(replies.peak(markers, survey.peak))
+  for region in compute(() => regions.promising(markers, survey.scored, request.settings.min_lod)) {
+    connection.send(replies.region(markers, region))
+  }
 }
 
 // Runs long work on another thread, so that this one can serve the other connections.

@@ -1,0 +1,32 @@
+import bitset { BitSet }
+
+// Takes each marker's chromosome, position and LOD. Returns each region's chromosome and ends.
+fn regions_of(curve: [(Str, F64, F64)]) -> List<(Text, F64, F64)> {
+  markers = curve.map(((chromosome, position, _)) => Marker {
+    name: "m",
+    chromosome,
+    position,
+    from_b: BitSet(),
+  })
+
+  scored = List.filled_by(curve.size, marker => Scored { marker, lod: curve[marker].2 })
+  promising(markers, scored, 3.0)
+    .map(region => (markers[region.best.marker].chromosome, region.from, region.to))
+}
+
+test "a region ends one marker past a drop of 1.5, in whatever order the markers came" {
+  lods = [0.1, 3.4, 3.5, 2.0, 5.0, 1.0, 0.5]
+  curve = List.filled_by(lods.size, i => ("1", F64(10 * i), lods[i]))
+  expect regions_of(each(curve, curve.reversed(), curve.sorted_by(point => point.2)))
+    == [("1", 10.0, 50.0)]
+}
+
+test "regions come strongest first, stay on their chromosome and leave out weak ones" {
+  curve = [("1", 0.0, 3.0), ("X", 5.0, 8.0), ("2", 7.0, 2.9), ("1", 9.0, 0.0)]
+  expect regions_of(curve) == [("X", 5.0, 5.0), ("1", 0.0, 9.0)]
+}
+
+test "an infinite peak has a region too" {
+  curve = [("1", 0.0, 9.0), ("1", 1.0, 9.0), ("1", 2.0, F64.infinity())]
+  expect regions_of(curve) == [("1", 1.0, 2.0)]
+}
