@@ -77,3 +77,25 @@ pub fn peak(plants: [Plant]) -> Fraction? {
   scores = explained(plants).filter_map(score => score)
   scores.first_where(score => scores.all(other => score.compare(other) >= 0))
 }
+
+pub fn is_testable(plants: [Plant]) -> Bool { variation(plants) > 0 and peak(plants) is not none }
+
+// Shuffles each plot's measurements, in the order of the plots' first measured plants.
+fn shuffled(plants: [Plant], seed: u64, number: Int) -> List<Plant> {
+  var rng = random.stream(seed, number), dealt = List<Plant>()
+  for _, plot in plants
+      .filter(plant => plant.measurement is not none)
+      .group_by(plant => plant.plot) {
+    var measurements = plot.map(plant => plant.measurement)
+    rng.shuffle(edit measurements)
+    for at, plant in plot { dealt.push(Plant { ..plant, measurement: measurements[at] }) }
+  }
+
+  dealt
+}
+
+pub fn outcome(plants: [Plant], seed: u64, number: Int) -> Text {
+  real = peak(plants) else panic("it's testable")
+  lucky = peak(shuffled(plants, seed, number)) else panic("it's testable")
+  if lucky.compare(real) > 0 { "beat" } else if lucky.compare(real) == 0 { "tied" } else { "below" }
+}

@@ -38,7 +38,7 @@ test "a trait with nothing to compare is untestable" {
 test "the scores and the peak match the plain model" (seed: u64) {
   plants = model.field(seed)
   variation = F64(Int(model.variation(plants)))
-  if variation == 0.0 or model.peak(plants) is none {
+  if not model.is_testable(plants) {
     expect survey_of(model.call_text(plants)) fails Untestable(_)
     return
   }
