@@ -16,16 +16,16 @@ fn call(connection: Str, text: Str) -> List<Text> {
 test "a call may arrive in pieces" with scenarios {
   with_server(() => {
     expect write_bytes("a", "plots n n s\r\nmarker m1 1 0 A", 1s).bytes() == ""
-    expect call("a", "BA\r\ntrait depth 0 1.5 NA\r\nscan\r\n")[0]
-      == "started trait=depth measured=2 missing=1 markers=1 skipped=0"
+    expect call("a", "BA\r\ntrait depth 0 1.5 NA\r\nscan seed=1\r\n")[0]
+      == "started trait=depth measured=2 missing=1 markers=1 skipped=0 seed=1 alpha=0.05 budget=100000"
   })
 }
 
 test "a call reports its peak, its regions and the markers that it couldn't score" with scenarios {
   with_server(() => {
     study = "plots n n n n\nmarker m1 1 0 ABAB\nmarker m2 2 7.5 AABB\nmarker m3 2 9 AAAA"
-    expect call("a", "{study}\ntrait depth 1 2 5 6\nscan\n")[..3] == [
-      "started trait=depth measured=4 missing=0 markers=2 skipped=1",
+    expect call("a", "{study}\ntrait depth 1 2 5 6\nscan seed=7 alpha=0.01 budget=50\n")[..3] == [
+      "started trait=depth measured=4 missing=0 markers=2 skipped=1 seed=7 alpha=0.01 budget=50",
       "peak marker=m2 chromosome=2 position=7.5 lod=2.461",
       "region marker=m2 chromosome=2 position=7.5 lod=2.461 from=7.5 to=7.5",
     ]
@@ -35,6 +35,42 @@ test "a call reports its peak, its regions and the markers that it couldn't scor
       == "peak marker=m2 chromosome=2 position=7.5 lod=Infinity"
     expect call("c", "{study}\ntrait wilting 3 3 NA 3\nscan\n")
       == ["error untestable no plot has two different measurements"]
+  })
+}
+
+// Thirty plants in two plots.
+const field = """
+  plots n n n n n n n n n n n n n n n s s s s s s s s s s s s s s s
+  marker m1 1 0 AAAAAAABBBBBBBBAAAAAAAABBBBBBB
+  marker m2 2 0 ABABABABABABABABABABABABABABAB
+
+  """
+const strong = field + "trait depth 1 2 1 3 2 1 2 7 8 9 7 8 9 8 NA 4 5 4 3 4 5 4 3 9 9 8 9 8 9 9\n"
+const weak = field + "trait wilting 0 1 2 2 1 0 1 1 0 2 2 0 1 1 1 3 4 4 3 3 4 4 3 NA 3 4 4 3 4 3\n"
+
+test "a strong trait is linked, a weak one stops early, and a small budget decides nothing"
+    with scenarios {
+  with_server(() => {
+    expect call("a", "{strong}scan seed=1\n").last()
+      == "verdict linked shuffles=242 beat=0 tied=0 p_low=0 p_high=0.049952262"
+    expect call("b", "{weak}scan seed=1\n").last()
+      == "verdict hopeless shuffles=3 beat=3 tied=0 p_low=0.062996052 p_high=1"
+    expect call("c", "{strong}scan seed=1 budget=3\n").last()
+      == "verdict undecided shuffles=3 beat=0 tied=0 p_low=0 p_high=0.937003948"
+  })
+}
+
+// Its p-value is exactly 0.1, so no number of shuffles can decide it.
+fn close_case(settings: Str) -> Text {
+  "plots n n n n n n\nmarker m 1 0 AAABBB\ntrait t 1 2 3 4 5 6\nscan alpha=0.1 {settings}\n"
+}
+
+test "a call without a seed gets a fresh one, which repeats it" with scenarios {
+  with_server(() => {
+    first = call("a", close_case("budget=300"))
+    seed = first[0].words().first_where(word => word.starts_with("seed=")) else panic("no seed")
+    expect call("b", close_case("budget=300 {seed}")) == first
+    expect call("c", close_case("budget=300"))[0] != first[0]
   })
 }
 

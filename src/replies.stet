@@ -3,8 +3,24 @@ import ./regions { Region }
 import ./request { Request }
 import ./study { Marker }
 import ./survey { Scored, Survey }
+import ./verdict { Probability, Tally, Verdict }
 
-pub fn started(request: Request, survey: Survey) -> Text {
+// Returns all that's known before the first shuffle.
+pub fn opening(request: Request, survey: Survey, regions: [Region], seed: u64) -> Text {
+  markers = request.study.markers
+  var text = started(request, survey, seed) + line(["peak", marker_fields(markers, survey.peak)])
+  for region in regions {
+    text += line([
+      "region",
+      marker_fields(markers, region.best),
+      "from={region.from} to={region.to}",
+    ])
+  }
+
+  text
+}
+
+fn started(request: Request, survey: Survey, seed: u64) -> Text {
   readings = request.measured.readings
   line([
     "started",
@@ -13,15 +29,17 @@ pub fn started(request: Request, survey: Survey) -> Text {
     "missing={readings.count(reading => reading is none)}",
     "markers={survey.scored.size}",
     "skipped={request.study.markers.size - survey.scored.size}",
+    "seed={seed}",
+    "alpha={short(request.settings.rule.alpha)}",
+    "budget={request.settings.rule.budget}",
   ])
 }
 
-pub fn peak(markers: [Marker], scored: Scored) -> Text {
-  line(["peak", marker_fields(markers, scored)])
-}
+pub fn progress(tally: Tally) -> Text { "progress {counts(tally)}\n" }
 
-pub fn region(markers: [Marker], found: Region) -> Text {
-  line(["region", marker_fields(markers, found.best), "from={found.from}", "to={found.to}"])
+pub fn closing(verdict: Verdict, tally: Tally) -> Text {
+  (low, high) = tally.p_range()
+  "verdict {verdict.name} {counts(tally)} p_low={short(low)} p_high={short(high)}\n"
 }
 
 pub fn error(code: Str, reason: Str) -> Text { line(["error", code, reason]) }
@@ -31,5 +49,11 @@ fn marker_fields(markers: [Marker], scored: Scored) -> Text {
   place = "chromosome={marker.chromosome} position={marker.position}"
   "marker={marker.name} {place} lod={scored.lod.to_fixed(3)}"
 }
+
+fn counts(tally: Tally) -> Text {
+  "shuffles={tally.shuffles} beat={tally.beat} tied={tally.tied}"
+}
+
+fn short(probability: Probability) -> Text { probability.text().without_trailing_zeros() }
 
 fn line(words: [Text]) -> Text { words.join(" ") + "\n" }

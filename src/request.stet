@@ -1,6 +1,7 @@
 // Reads the lines of a call. README.md describes them.
 import ./measurements { Plot, Reading }
 import ./study { Invalid, Study }
+import ./verdict { Alpha, Budget, Probability, Rule, max_budget }
 
 const max_name_size = 64
 
@@ -9,7 +10,7 @@ pub data Request { study: Study, measured: Trait, settings: Settings }
 
 pub data Trait { name: Text, readings: List<Reading?> }
 
-pub data Settings { min_lod: F64 = 2.0 }
+pub data Settings { seed: u64? = none, rule: Rule = Rule {}, min_lod: F64 = 2.0 }
 
 // Returns the measured plants, grouped by plot.
 pub fn Request.plots(self) -> List<Plot> {
@@ -78,9 +79,15 @@ fn parse_settings(words: [Str]) -> Settings {
   for word in words {
     (name, some(value)) = word.cut('=') else fail Invalid { reason: "expected SETTING=VALUE" }
     match name {
+      "seed" => settings.seed = value.to_u64()
+        else fail Invalid { reason: "seed has to be a whole number from 0 to 2^64 - 1" }
+      "alpha" => settings.rule.alpha = parse_alpha(value)
+        else fail Invalid { reason: "alpha has to be between 0 and 1, with at most 9 places" }
+      "budget" => settings.rule.budget = parse_budget(value)
+        else fail Invalid { reason: "budget has to be a whole number from 1 to {max_budget}" }
       "min_lod" => settings.min_lod = parse_number(value)
         else fail Invalid { reason: "min_lod has to be a number" }
-      else => fail Invalid { reason: "the only setting is min_lod" }
+      else => fail Invalid { reason: "the settings are seed, alpha, budget and min_lod" }
     }
 
     if not given.add(name) { fail Invalid { reason: "{name} is set twice" } }
@@ -88,6 +95,10 @@ fn parse_settings(words: [Str]) -> Settings {
 
   settings
 }
+
+fn parse_alpha(word: Str) -> Alpha? { Alpha.of(try Probability.read(word)) }
+
+fn parse_budget(word: Str) -> Budget? { Budget.of(try word.to_int()) }
 
 // Names come back in the replies, so they mustn't hold anything that could pass for a line break.
 fn parse_name(word: Str) -> Text {

@@ -7,6 +7,11 @@ test "comments, blank lines and tabs are allowed" {
     == [("m1", "X", 2.5)]
 }
 
+test "each setting is read" {
+  expect parse_settings(["budget=9", "seed=18446744073709551615", "min_lod=3.5", "alpha=0.01"])
+    == Settings { seed: u64.max_value(), rule: Rule { alpha: 0.01, budget: 9 }, min_lod: 3.5 }
+}
+
 fn refusal(call: Str) -> Text {
   _ = parse(call) catch invalid { return invalid.reason }
   "accepted"
@@ -45,8 +50,14 @@ test "a bad trait is refused with the reason" {
 
 test "a bad setting is refused with the reason" {
   expect refusal("scan fast") == "expected SETTING=VALUE"
-  expect refusal("scan lod=3") == "the only setting is min_lod"
+  expect refusal("scan lod=3") == "the settings are seed, alpha, budget and min_lod"
   expect refusal("scan min_lod={each("", "NaN")}") == "min_lod has to be a number"
+  expect refusal("scan seed={each("-1", "1.5", "18446744073709551616")}")
+    == "seed has to be a whole number from 0 to 2^64 - 1"
+  expect refusal("scan alpha={each("0", "1", "5%", "0.0500000001")}")
+    == "alpha has to be between 0 and 1, with at most 9 places"
+  expect refusal("scan budget={each("0", "10000001")}")
+    == "budget has to be a whole number from 1 to 10000000"
   expect refusal("scan min_lod=1 min_lod=2") == "min_lod is set twice"
 }
 

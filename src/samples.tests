@@ -1,5 +1,8 @@
 // Calls and helpers that several modules' tests share.
 import ./request { Reader, Request }
+import ./score { Scorer }
+import ./survey { Survey }
+import ./trial { Trial }
 
 pub fn parse(call: Str) -> Request {
   var reader = Reader()
@@ -8,4 +11,10 @@ pub fn parse(call: Str) -> Request {
   }
 
   panic("the call has no scan line")
+}
+
+pub fn trial_of(call: Str, seed: u64) -> Trial {
+  request = parse("{call}\nscan")
+  plots = request.plots()
+  Trial(request.study, plots, Survey(request.study.markers, Scorer(plots)), seed)
 }

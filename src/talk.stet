@@ -6,10 +6,13 @@ import server/listener { Connection }
 import ./regions
 import ./replies
 import ./request { Reader, Request }
+import ./scan { Scan }
 import ./score { Scorer }
 import ./survey { Survey, Untestable }
+import ./trial { Trial }
 
 const max_line_size = 512 << 10  // enough for the longest plot name for every plant
+const fresh_seeds = 1 << 48      // small enough that a spreadsheet or R won't round one
 
 pub const options: listener.Options = listener.Options {
   shutdown_timeout: 10s,
@@ -20,17 +23,38 @@ pub const options: listener.Options = listener.Options {
 }
 
 pub fn handle_connection(edit connection: Connection) {
-  request = read_request(edit connection) else return
-  markers = request.study.markers
-  survey = compute(() => Survey(markers, Scorer(request.plots()))) catch Untestable(untestable) {
-    return connection.send(replies.error("untestable", untestable.reason))
+  var scan = open_call(edit connection) else return
+  loop {
+    connection.flush()
+    scan = compute(() => scan.after_turn())
+    if scan.verdict() is some(verdict) {
+      return connection.send(replies.closing(verdict, scan.tally))
+    }
+
+    connection.send(replies.progress(scan.tally))
+  }
+}
+
+// Reads a call and sends its scores. Returns none if the call was refused.
+fn open_call(edit connection: Connection) -> Scan? {
+  request = try read_request(edit connection)
+  seed = request.settings.seed else u64(Random.below(fresh_seeds))
+  (opening, scan) = compute(() => prepare(request, seed)) catch Untestable(untestable) {
+    connection.send(replies.error("untestable", untestable.reason))
+    return none
   }
 
-  connection.send(replies.started(request, survey))
-  connection.send(replies.peak(markers, survey.peak))
-  for region in compute(() => regions.promising(markers, survey.scored, request.settings.min_lod)) {
-    connection.send(replies.region(markers, region))
-  }
+  connection.send(opening)
+  scan
+}
+
+fn prepare(request: Request, seed: u64) -> (Text, Scan) {
+  Request { study, settings, .. } = request
+  plots = request.plots()
+  survey = Survey(study.markers, Scorer(plots))
+  promising = regions.promising(study.markers, survey.scored, settings.min_lod)
+  scan = Scan(Trial(study, plots, survey, seed), settings.rule)
+  (replies.opening(request, survey, promising, seed), scan)
 }
 
 // Runs long work on another thread, so that this one can serve the other connections.

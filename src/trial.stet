@@ -17,7 +17,13 @@ pub const batch_size = 16
 // How a shuffle's highest score, at any marker, compares with the real peak.
 pub type Outcome = below | tied | beat
 
-pub type Trial { plots: List<Plot>, plant_count: Size, seed: u64, steps: List<Step> }
+pub type Trial {
+  plots: List<Plot>,
+  plant_count: Size,
+  seed: u64,
+  steps: List<Step>,
+  pub readonly batch_cost: Int,  // roughly how many nanoseconds a batch takes
+}
 
 // A marker, as the measured plants that join and leave the B side after the marker before it.
 type Step { joining: BitSet, leaving: BitSet, limits: Limits }
@@ -41,7 +47,10 @@ pub fn Trial.new(study: Study, take plots: List<Plot>, survey: Survey, seed: u64
     previous = from_b
   }
 
-  Trial { plots, plant_count: study.plant_count(), seed, steps }
+  plant_count = study.plant_count()
+  moves = steps.sum(step => step.joining.count() + step.leaving.count())
+  batch_cost = 3_000 + 100 * plant_count + 400 * plots.size + 10 * steps.size + 3 * moves
+  Trial { plots, plant_count, seed, steps, batch_cost }
 }
 
 fn without(take plants: BitSet, others: BitSet) -> BitSet {

@@ -1,11 +1,5 @@
 import ./model
-import ./samples { parse }
-
-fn trial_of(call: Str, seed: u64) -> Trial {
-  request = parse("{call}\nscan")
-  plots = request.plots()
-  Trial(request.study, plots, Survey(request.study.markers, Scorer(plots)), seed)
-}
+import ./samples { trial_of }
 
 test "each shuffle's outcome matches the plain model" (field: u64, seed: u64, batch: u8) {
   plants = model.field(field)

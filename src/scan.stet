@@ -1,0 +1,80 @@
+// A trait's shuffling, which goes on a turn at a time until there's a verdict.
+import ./trial { Outcome, Trial, batch_size }
+import ./verdict { Rule, Tally, Verdict }
+
+// About how many nanoseconds of work make a turn. It's estimated from the data and never timed, so
+// a seeded call's progress lines repeat too.
+const turn_cost = 50_000_000
+
+pub type Scan { trial: Frozen<Trial>, rule: Rule, pub readonly tally: Tally }
+  // The tally counts each of the first shuffles once, and nothing else.
+  claim @tally.beat == count_of(@trial.value, :beat, @tally.shuffles)
+  claim @tally.tied == count_of(@trial.value, :tied, @tally.shuffles)
+
+  // No shuffle was counted after there was a verdict.
+  claim every earlier in 0..@tally.shuffles { is_open_after(@trial.value, @rule, earlier) }
+
+pub fn Scan.new(take trial: Trial, rule: Rule) -> Scan {
+  Scan { trial: Frozen.of(trial), rule, tally: Tally {} }
+}
+
+pub fn Scan.verdict(self) -> Verdict? { @rule.verdict(@tally) }
+
+pub fn Scan.after_turn(self) -> Scan {
+  claim identical(result.trial, @trial) and result.rule == @rule
+  claim if @verdict() is none {
+    result.tally.shuffles > @tally.shuffles
+  } else {
+    result.tally == @tally
+  }
+
+  var scan = self
+  for _ in 0..max(turn_cost / @trial.batch_cost, 1) {
+    if scan.verdict() is not none { break }
+    scan.run_batch()
+  }
+
+  scan
+}
+
+// Runs the next batch of shuffles, and counts them up to the one that settles the verdict.
+fn Scan.run_batch(edit self) {
+  claim identical(@trial, old @trial) and @rule == old @rule
+  claim if (old self).verdict() is none { @tally.shuffles > old @tally.shuffles }
+
+  batch = @tally.shuffles / batch_size
+  outcomes = @trial.run_batch(batch)
+  while @tally.shuffles / batch_size == batch and @verdict() is none {
+    outcome = outcomes[@tally.shuffles % batch_size]
+    @tally = Tally {
+      shuffles: @tally.shuffles + 1,
+      beat: @tally.beat + Int(outcome is :beat),
+      tied: @tally.tied + Int(outcome is :tied),
+    }
+  }
+}
+
+// However their work was split into turns, two finished scans of one trial have the same counts.
+pub proof fn turns_dont_matter(a: Scan, b: Scan) {
+  require identical(a.trial, b.trial), a.rule == b.rule
+  claim if a.verdict() is not none and b.verdict() is not none { a.tally == b.tally }
+}
+
+fn outcome_of(trial: Trial, number: Size) -> Outcome {
+  trial.run_batch(number / batch_size)[number % batch_size]
+}
+
+spec fn count_of(trial: Trial, outcome: Outcome, shuffles: Size) -> Int {
+  if shuffles == 0 { return 0 }
+  count_of(trial, outcome, shuffles - 1) + Int(outcome_of(trial, shuffles - 1) == outcome)
+}
+
+spec fn is_open_after(trial: Trial, rule: Rule, shuffles: Size) -> Bool {
+  every tally: Tally {
+    if tally.shuffles == shuffles
+        and tally.beat == count_of(trial, :beat, shuffles)
+        and tally.tied == count_of(trial, :tied, shuffles) {
+      rule.verdict(tally) is none
+    }
+  }
+}

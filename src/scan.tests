@@ -1,0 +1,34 @@
+import ./model
+import ./samples { trial_of }
+
+fn finished(take start: Scan) -> Scan {
+  var scan = start
+  while scan.verdict() is none { scan = scan.after_turn() }
+  scan
+}
+
+test "a scan's counts match the plain model's, one shuffle at a time" (field: u64, seed: u64) {
+  plants = model.field(field)
+  if not model.is_testable(plants) { return }
+
+  rule = Rule { budget: 1 + Int(seed % 40) }
+  var tally = Tally {}
+  while rule.verdict(tally) is none {
+    outcome = model.outcome(plants, seed, tally.shuffles)
+    tally.shuffles += 1
+    if outcome == "beat" { tally.beat += 1 }
+    if outcome == "tied" { tally.tied += 1 }
+  }
+
+  expect finished(Scan(trial_of(model.call_text(plants), seed), rule)).tally == tally
+}
+
+// Of the 20 ways to split six values in half, only the real one and its mirror image reach the
+// peak.
+test "a p-value of exactly alpha uses its whole budget, and no more" {
+  trial = trial_of("plots n n n n n n\nmarker m 1 0 AAABBB\ntrait t 1 2 3 4 5 6", 1)
+  scan = finished(Scan(trial, Rule { alpha: 0.1, budget: 5_001 }))
+  expect scan.verdict() == :undecided
+  expect scan.tally is Tally { shuffles: 5_001, beat: 0, tied: 430..=570 }
+  expect scan.after_turn().tally == scan.tally
+}
