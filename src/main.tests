@@ -1,8 +1,9 @@
 // These tests run the real main on a simulated network and clock.
+import tasks
 import server/scenarios { checkpoint, send_sigterm, wait, write_bytes, write_bytes_until }
 
 fn with_server(scenario: fn()) {
-  scenarios.run(main, settings: ["--listen", "127.0.0.1:8090"], scenario)
+  scenarios.run(main, settings: ["--listen", "127.0.0.1:8090", "--workers", "2"], scenario)
 }
 
 // Sends text on the named connection, and returns the lines that arrive before the server closes
@@ -71,6 +72,20 @@ test "a call without a seed gets a fresh one, which repeats it" with scenarios {
     seed = first[0].words().first_where(word => word.starts_with("seed=")) else panic("no seed")
     expect call("b", close_case("budget=300 {seed}")) == first
     expect call("c", close_case("budget=300"))[0] != first[0]
+  })
+}
+
+test "calls that compete for workers each get the reply that they get alone" with scenarios {
+  with_server(() => {
+    calls = [
+      "{strong}scan seed=1 budget=20\n",
+      "{weak}scan seed=2\n",
+      close_case("seed=3 budget=70"),
+      close_case("seed=4 budget=70"),
+    ]
+    alone = calls.map(text => call("alone", text))
+    expect simulate(only: [], () => tasks.map_index(calls.size, i => call("busy-{i}", calls[i])))
+      == alone
   })
 }
 

@@ -3,6 +3,7 @@ import cores
 import net
 import tasks
 import server/listener { Connection }
+import server/slots
 import ./regions
 import ./replies
 import ./request { Reader, Request }
@@ -14,6 +15,9 @@ import ./trial { Trial }
 const max_line_size = 512 << 10  // enough for the longest plot name for every plant
 const fresh_seeds = 1 << 48      // small enough that a spreadsheet or R won't round one
 
+// How many turns may run at once.
+pub type Workers = Int where 1 <= it <= 256
+
 pub const options: listener.Options = listener.Options {
   shutdown_timeout: 10s,
   request_read_timeout: 10m,
@@ -22,11 +26,10 @@ pub const options: listener.Options = listener.Options {
   limits: tasks.Limits { cpu: :per_slice(60s), memory: 256 << 20 },
 }
 
-pub fn handle_connection(edit connection: Connection) {
-  var scan = open_call(edit connection) else return
+pub fn handle_connection(edit connection: Connection, workers: Workers) {
+  var scan = open_call(edit connection, workers) else return
   loop {
-    connection.flush()
-    scan = compute(() => scan.after_turn())
+    scan = take_turn(edit connection, workers, () => scan.after_turn())
     if scan.verdict() is some(verdict) {
       return connection.send(replies.closing(verdict, scan.tally))
     }
@@ -36,10 +39,14 @@ pub fn handle_connection(edit connection: Connection) {
 }
 
 // Reads a call and sends its scores. Returns none if the call was refused.
-fn open_call(edit connection: Connection) -> Scan? {
+fn open_call(edit connection: Connection, workers: Workers) -> Scan? {
   request = try read_request(edit connection)
   seed = request.settings.seed else u64(Random.below(fresh_seeds))
-  (opening, scan) = compute(() => prepare(request, seed)) catch Untestable(untestable) {
+  (opening, scan) = take_turn(
+    edit connection,
+    workers,
+    () => prepare(request, seed),
+  ) catch Untestable(untestable) {
     connection.send(replies.error("untestable", untestable.reason))
     return none
   }
@@ -57,9 +64,24 @@ fn prepare(request: Request, seed: u64) -> (Text, Scan) {
   (replies.opening(request, survey, promising, seed), scan)
 }
 
-// Runs long work on another thread, so that this one can serve the other connections.
-fn compute<R: Copy + Owned, E: Copy>(work: pure fn() -> R fails E) -> R {
-  cores.compute(work) else fail listener.EndReason.draining
+// Waits behind the other open calls for a free worker, and runs `work` on another thread. A call
+// never holds a worker while it talks to its caller, so a slow one can't hold up the rest.
+fn take_turn<R: Copy + Owned, E: Copy>(
+  edit connection: Connection,
+  workers: Workers,
+  work: pure fn() -> R fails E,
+) -> R {
+  connection.flush()
+  turn = slots.run_when_free(
+    "workers",
+    () => if listener.is_draining() { none } else { workers },
+    forever,
+    () => cores.compute(work),
+  )
+  if turn is some(some(done)) { return done }
+
+  connection.mark_idle()  // Every line so far is whole, so the caller can still be told why.
+  fail listener.EndReason.draining
 }
 
 // Returns none if a line was bad, once the caller has been told why.

@@ -1,19 +1,55 @@
-// Tries the built server over real sockets. Its path is in PROGRAM, and a free port is in PORT.
+// Tries the built server, for what a simulation can't show: work that takes time, and real sizes.
+// The server's path is in PROGRAM, and a free port is in PORT.
 import exec
 import net
 import settings
 
+// Its p-value is exactly 0.1, so it goes on to the end of its budget.
+const close_case =
+  "plots n n n n n n\nmarker m 1 0 AAABBB\ntrait t 1 2 3 4 5 6\nscan alpha=0.1 seed=1"
+
+const hopeless_case = "plots n n n n\nmarker m 1 0 AABB\ntrait t 1 2 1 2\nscan seed=1\n"
+
 fn main() {
   program = Env.get("PROGRAM") else panic("PROGRAM isn't set")
   port = settings.port("PORT") else panic("PORT isn't set")
-  command = exec.any_program(program, ["--listen", "127.0.0.1:{port}"])
+  command = exec.any_program(program, ["--listen", "127.0.0.1:{port}", "--workers", "2"])
   :started(server) = exec.start(command, exec.Start { output: :pipe, error: :inherit })
     else panic("the server didn't start")
   if Exec.stream(server, :output)?.next() is none { panic("the server didn't start") }
 
-  caller = net.connect("127.0.0.1", port)
-  caller.add("plots n n\nmarker m 1 0 AB\ntrait t 1 2\nscan\n".bytes)
-  if not (caller.next() else []).starts_with("started ") { panic("the call didn't start") }
+  seeded = "{close_case} budget=500000\n"
+  alone = reply_to(open_call(port, seeded))
+  expect_text(alone, "\nprogress shuffles=")
+  expect_text(alone, "\nverdict undecided shuffles=500000 ")
+
+  // These calls outnumber the workers and outlast the test, and yet the others get their turns.
+  crowd = List.filled_by(12, _ => open_call(port, "{close_case} budget=10000000\n"))
+  expect_text(reply_to(open_call(port, hopeless_case)), "\nverdict hopeless shuffles=3 ")
+  if reply_to(open_call(port, seeded)) != alone { panic("a busy server gave another reply") }
 
   if exec.stop(server, :term, 15s) is not :exited(0) { panic("the server didn't stop cleanly") }
+  for caller in crowd {
+    reply = reply_to(caller)
+    expect_text(reply, "\nerror shutting_down ")
+    if reply.contains("verdict") { panic("a call that was cut short got a verdict") }
+  }
+}
+
+fn open_call(port: net.Port, text: Str) -> net.Conn {
+  caller = net.connect("127.0.0.1", port)
+  caller.add(text.bytes)
+  caller
+}
+
+fn reply_to(caller: net.Conn) -> Text {
+  var reply = List<u8>()
+  while caller.next() is some(chunk) { reply.extend(chunk) }
+  reply.utf8_lossy()
+}
+
+fn expect_text(reply: Str, expected: Str) {
+  if reply.contains(expected) { return }
+  Console.print("expected {expected} in:\n{reply.last_bytes(2_000)}")
+  panic("a reply was wrong")
 }
