@@ -96,6 +96,13 @@ test "a bad line ends the call, and is named" with scenarios {
   })
 }
 
+test "an overlong line is refused" with scenarios {
+  with_server(() => {
+    expect call("a", "plots {"n ".repeat(262_142)}\n")
+      == ["error bad_request a line has at most 524288 bytes"]
+  })
+}
+
 test "a caller who goes silent is told so" with scenarios {
   with_server(() => {
     _ = write_bytes("a", "plots n n\n", 1s)

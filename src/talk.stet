@@ -106,7 +106,8 @@ pub fn send_goodbye(socket: net.Conn, reason: listener.EndReason) {
     :draining => replies.error("shutting_down", "the server is stopping")
     :idle => replies.error("timed_out", "the call took too long to arrive")
     :too_long => replies.error("bad_request", "a line has at most {max_line_size} bytes")
-    :stopped(_) | :closed | :aborted => return
+    :closed => replies.error("bad_request", "the call ended without a whole scan line")
+    :stopped(_) | :aborted => return
   }
 
   _ = Net.write(socket, goodbye)

@@ -18,6 +18,8 @@ fn main() {
     else panic("the server didn't start")
   if Exec.stream(server, :output)?.next() is none { panic("the server didn't start") }
 
+  expect_text(reply_to(open_call(port, close_case)), "error bad_request the call ended ")
+
   seeded = "{close_case} budget=500000\n"
   alone = reply_to(open_call(port, seeded))
   expect_text(alone, "\nprogress shuffles=")
@@ -39,6 +41,7 @@ fn main() {
 fn open_call(port: net.Port, text: Str) -> net.Conn {
   caller = net.connect("127.0.0.1", port)
   caller.add(text.bytes)
+  Net.shutdown(caller)  // as netcat does at the end of its input
   caller
 }
 
