@@ -20,3 +20,11 @@ test "no shuffle is below a peak of zero" {
   outcomes = trial_of("plots n n n n\nmarker m 1 0 AABB\ntrait t 1 2 1 2", 1).run_batch(0)
   expect outcomes.has(:tied) and outcomes.has(:beat) and not outcomes.has(:below)
 }
+
+test "the largest sums don't overflow" {
+  (most, odd) =
+    each(("999999999999999", "-999999999999999"), ("-999999999999999", "999999999999999"))
+  study = "plots {"n ".repeat(5_000)}\nmarker m 1 0 AA{"B".repeat(4_998)}"
+  trial = trial_of("{study}\ntrait t {odd} {odd} {"{most} ".repeat(4_998)}", 1)
+  expect trial.run_batch(0).all(outcome => outcome is :below)
+}

@@ -2,6 +2,7 @@
 // The server's path is in PROGRAM, and a free port is in PORT.
 import exec
 import net
+import random
 import settings
 
 // Its p-value is exactly 0.1, so it goes on to the end of its budget.
@@ -20,6 +21,9 @@ fn main() {
 
   expect_text(reply_to(open_call(port, close_case)), "error bad_request the call ended ")
 
+  try_largest(port, 500, 100_000)
+  try_largest(port, 5_000, 10_000)
+
   seeded = "{close_case} budget=500000\n"
   alone = reply_to(open_call(port, seeded))
   expect_text(alone, "\nprogress shuffles=")
@@ -36,6 +40,28 @@ fn main() {
     expect_text(reply, "\nerror shutting_down ")
     if reply.contains("verdict") { panic("a call that was cut short got a verdict") }
   }
+}
+
+// Sends the longest names, the largest measurements and plots of every size. The last marker
+// explains the whole trait.
+fn try_largest(port: net.Port, plants: Size, markers: Size) {
+  var rng = random.new(1)
+  letters = List.filled_by(plants + markers, _ => if rng.chance(0.5) { "A" } else { "B" }).join("")
+  plots = List.filled_by(plants, plant => (((8 * plant + 1).isqrt() - 1) / 2).zero_pad(64))
+  var study = "plots {plots.join(" ")}\n"
+  for marker in 1..=markers {
+    name = marker.zero_pad(64)
+    study.add("marker {name} {name} {marker} {letters[marker..marker + plants]}\n")
+  }
+
+  values = letters[markers..].replace("A", " -999999999999999").replace("B", " 999999999999999")
+  reply = reply_to(open_call(port, "{study}trait t{values}\nscan seed=1 min_lod=0\n"))
+  expect_text(reply, " position={markers} lod=Infinity\n")
+  expect_text(reply, "\nverdict linked shuffles=242 beat=0 tied=0 ")
+  if reply.count("\nregion ") != markers { panic("a region is missing") }
+
+  refusal = reply_to(open_call(port, "{study}marker extra 1 0 {letters[..plants]}\n"))
+  expect_text(refusal, "has at most {markers} markers")
 }
 
 fn open_call(port: net.Port, text: Str) -> net.Conn {
