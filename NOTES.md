@@ -13,3 +13,14 @@
 4. The same call with the same seed gives me the same counts, however busy the server is.
 5. Shuffling stops as soon as my trait is decided, and its turns go to the calls that are still uncertain.
 6. I'm never told "linked" or "hopeless" unless the counts support it. If the budget runs out first, I'm told "undecided".
+
+## Other rules
+- A trait's measurements are rounded at the 15th digit of its largest one, and to at most 22 places. Scores are compared exactly from there.
+- A LOD is n/2 × log10(variation within plots ÷ what the marker leaves of it), where n is the measured plants, less one for each of their plots after the first. A marker that leaves nothing has a LOD of `Infinity`.
+- If markers tie for the peak, it's the one that was sent first. A region names the one with the lowest position.
+- A trait is `untestable`, and gets no verdict, if no plot has two different measurements or every marker is skipped.
+- Shuffle number i, from 0, uses `random.stream(seed, i)`, and takes the plots in the order of their first measured plants. Changing that would change the counts of seeds that people have published.
+- Shuffles are worked out 16 at a time, so up to 15 past the deciding one are thrown away unread. They aren't in the counts.
+- A name is printable and at most 64 bytes, markers' names are unique, and a plot can't be `NA`. A line is at most 512 KiB.
+- The first bad line ends a call. A call has 10 minutes to arrive, with no silence over a minute.
+- A shutdown ends each open call after its current turn, with an error in place of a verdict that its seed wouldn't repeat.
