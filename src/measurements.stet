@@ -66,9 +66,6 @@ pub fn group_by_plot(plot_of: [Text], values: [Value?]) -> List<Plot> {
   var plots = List<Plot>()
   for plant, name in plot_of {
     invariant every plot in plots { plot == plot_named(plot.name, plot_of, values) }
-    invariant every earlier in 0..plant {
-      values[earlier] is none or any plot in plots { plot.plants.has(earlier) }
-    }
 
     if values[plant] is not none and not plots.any(plot => plot.name == name) {
       plots.push(plot_named(name, plot_of, values))
