@@ -1,17 +1,32 @@
 // A slow, plain version of the statistics, from their textbook definitions. It must call none of
 // the server's code.
+import big { Integer }
 import random
 
 pub data Plant { plot: Int, parents: List<Int>, measurement: Int? }  // A is 0, and B is 1.
 
-pub data Fraction { top: i128, bottom: i128 }
+pub data Fraction { top: Integer, bottom: Integer }  // The bottom is positive.
 
-pub fn Fraction.compare(self, other: Fraction) -> i128 {
-  (@top * other.bottom - other.top * @bottom).sign()
+pub fn Fraction.compare(self, other: Fraction) -> Int {
+  @top.mul(other.bottom).compare(other.top.mul(@bottom))
 }
 
-// A plot has at most 10 measured plants here, so this many times any plot's mean is whole.
-const unit = 2520
+fn Fraction.plus(self, other: Fraction) -> Fraction {
+  Fraction {
+    top: @top.mul(other.bottom).add(other.top.mul(@bottom)),
+    bottom: @bottom.mul(other.bottom),
+  }
+}
+
+fn Fraction.times(self, other: Fraction) -> Fraction {
+  Fraction { top: @top.mul(other.top), bottom: @bottom.mul(other.bottom) }
+}
+
+pub fn Fraction.over(self, other: Fraction) -> Fraction {
+  @times(Fraction { top: other.bottom, bottom: other.top })
+}
+
+pub fn Fraction.to_float(self) -> F64 { @top.divide_to_float(@bottom) else panic("it fits") }
 
 // Makes a small field with uneven plots, gaps and many ties. One in four is spread over some 200
 // plants, most of which weren't measured.
@@ -31,45 +46,102 @@ pub fn field(seed: u64) -> List<Plant> {
   plants
 }
 
+pub type Trait =
+  | depth    // all different, and deeper in some plots than in others
+  | wilting  // a score from 0 to 4
+  | death    // 1 for a handful of plants and 0 for the rest, which makes many ties
+  | extreme  // 15 digits, of either sign
+
+const markers_per_chromosome = 50
+
+// Makes a field like a real one: 200 to 400 plants in uneven plots, a tenth of them unmeasured, and
+// 200 to 300 markers. Neighbors on a chromosome mostly come from one parent. No marker affects the
+// trait, so shuffles land on both sides of its peak.
+pub fn real_field(seed: u64, kind: Trait) -> List<Plant> {
+  var rng = random.new(seed), plants = List<Plant>()
+  markers = markers_per_chromosome * rng.between(4, 6)
+  plots = rng.between(2, 8)
+  for number in 0..rng.between(200, 400) {
+    var parents = List<Int>(), parent = 0
+    for marker in 0..markers {
+      if rng.chance(if marker % markers_per_chromosome == 0 { 0.5 } else { 0.03 }) {
+        parent = 1 - parent
+      }
+
+      parents.push(parent)
+    }
+
+    plot = min(rng.below(plots), rng.below(plots))
+    value = match kind {
+      :depth => 100_000 * plot + rng.below(300_000)
+      :wilting => 10 * rng.below(5)
+      :death => 10 * Int(number < 3)
+      :extreme => rng.between(-999_999_999_999_999, 999_999_999_999_999)
+    }
+
+    is_missing = number >= 3 and rng.chance(0.1)
+    plants.push(Plant { plot, parents, measurement: if is_missing { none } else { value } })
+  }
+
+  rng.shuffle(edit plants)
+  plants
+}
+
 // Writes a field as the lines of a call, up to the scan line. Measurements go in tenths.
 pub fn call_text(plants: [Plant]) -> Text {
   var text = "plots {plants.map(plant => "{plant.plot}").join(" ")}\n"
   for marker in 0..plants[0].parents.size {
     parents = plants.map(plant => if plant.parents[marker] == 0 { "A" } else { "B" }).join("")
-    text.add("marker m{marker} 1 {marker} {parents}\n")
+    text.add("marker m{marker} {1 + marker / markers_per_chromosome} {marker} {parents}\n")
   }
 
   words = plants.map(plant => plant.measurement.map(tenths => "{tenths}e-1") else "NA")
   text + "trait t {words.join(" ")}\n"
 }
 
-// Returns each measured plant's distance from its plot's mean, in units.
-fn centered(plants: [Plant], number: fn(Plant) -> Int) -> List<Int> {
-  measured = plants.filter(plant => plant.measurement is not none)
-  measured.map(plant => {
-    neighbors = measured.filter(other => other.plot == plant.plot)
-    unit * number(plant) - unit * neighbors.sum(other => number(other)) / neighbors.size
+// Returns each plot's measured plants, in the order of the plots' first measured plants.
+fn by_plot(plants: [Plant]) -> List<List<Plant>> {
+  plants.filter(plant => plant.measurement is not none).group_by(plant => plant.plot).values()
+}
+
+// Returns each plant's distance from its plot's mean, times the plot's size.
+fn centered(plots: [List<Plant>], number: fn(Plant) -> Int) -> List<List<Int>> {
+  plots.map(plot => {
+    total = plot.sum(plant => number(plant))
+    plot.map(plant => plot.size * number(plant) - total)
   })
 }
 
-fn centered_trait(plants: [Plant]) -> List<Int> {
-  centered(plants, plant => plant.measurement else panic("it was measured"))
+fn centered_trait(plots: [List<Plant>]) -> List<List<Int>> {
+  centered(plots, plant => plant.measurement else panic("it was measured"))
 }
 
-fn dot(xs: [Int], ys: [Int]) -> i128 { List.filled_by(xs.size, i => xs[i] * ys[i]).sum() }
+// Multiplies two centered numbers for each plant, and adds up the products.
+fn dot(xs: [List<Int>], ys: [List<Int>]) -> Fraction {
+  var total = Fraction { top: Integer.from_int(0), bottom: Integer.from_int(1) }
+  for plot, numbers in xs {
+    var sum = Integer.from_int(0)
+    for at, x in numbers { sum = sum.add(Integer.from_i128(i128(x) * ys[plot][at])) }
+    total = total.plus(Fraction { top: sum, bottom: Integer.from_int(numbers.size.pow(2)) })
+  }
 
-pub fn variation(plants: [Plant]) -> i128 {
-  ys = centered_trait(plants)
+  total
+}
+
+pub fn variation(plants: [Plant]) -> Fraction {
+  ys = centered_trait(by_plot(plants))
   dot(ys, ys)
 }
 
 // Returns the sum of squares that each marker's regression explains, if it has one.
 pub fn explained(plants: [Plant]) -> List<Fraction?> {
-  ys = centered_trait(plants)
+  plots = by_plot(plants)
+  ys = centered_trait(plots)
   List.filled_by(plants[0].parents.size, marker => {
-    xs = centered(plants, plant => plant.parents[marker])
-    if dot(xs, xs) == 0 { return none }
-    Fraction { top: dot(xs, ys) * dot(xs, ys), bottom: dot(xs, xs) }
+    xs = centered(plots, plant => plant.parents[marker])
+    (xx, xy) = (dot(xs, xs), dot(xs, ys))
+    if xx.top.is_zero() { return none }
+    xy.times(xy).over(xx)
   })
 }
 
@@ -78,14 +150,13 @@ pub fn peak(plants: [Plant]) -> Fraction? {
   scores.first_where(score => scores.all(other => score.compare(other) >= 0))
 }
 
-pub fn is_testable(plants: [Plant]) -> Bool { variation(plants) > 0 and peak(plants) is not none }
+pub fn is_testable(plants: [Plant]) -> Bool {
+  not variation(plants).top.is_zero() and peak(plants) is not none
+}
 
-// Shuffles each plot's measurements, in the order of the plots' first measured plants.
 fn shuffled(plants: [Plant], seed: u64, number: Int) -> List<Plant> {
   var rng = random.stream(seed, number), dealt = List<Plant>()
-  for _, plot in plants
-      .filter(plant => plant.measurement is not none)
-      .group_by(plant => plant.plot) {
+  for plot in by_plot(plants) {
     var measurements = plot.map(plant => plant.measurement)
     rng.shuffle(edit measurements)
     for at, plant in plot { dealt.push(Plant { ..plant, measurement: measurements[at] }) }
@@ -94,8 +165,17 @@ fn shuffled(plants: [Plant], seed: u64, number: Int) -> List<Plant> {
   dealt
 }
 
-pub fn outcome(plants: [Plant], seed: u64, number: Int) -> Text {
+// Returns how the shuffles with the numbers in `from..to` compare with the real peak.
+pub fn outcomes(plants: [Plant], seed: u64, from: Int, to: Int) -> List<Text> {
   real = peak(plants) else panic("it's testable")
-  lucky = peak(shuffled(plants, seed, number)) else panic("it's testable")
-  if lucky.compare(real) > 0 { "beat" } else if lucky.compare(real) == 0 { "tied" } else { "below" }
+  List.filled_by(to - from, at => {
+    lucky = peak(shuffled(plants, seed, from + at)) else panic("it's testable")
+    if lucky.compare(real) > 0 {
+      "beat"
+    } else if lucky.compare(real) == 0 {
+      "tied"
+    } else {
+      "below"
+    }
+  })
 }

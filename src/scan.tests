@@ -14,7 +14,7 @@ test "a scan's counts match the plain model's, one shuffle at a time" (field: u6
   rule = Rule { budget: 1 + Int(seed % 40) }
   var tally = Tally {}
   while rule.verdict(tally) is none {
-    outcome = model.outcome(plants, seed, tally.shuffles)
+    outcome = model.outcomes(plants, seed, tally.shuffles, tally.shuffles + 1)[0]
     tally.shuffles += 1
     if outcome == "beat" { tally.beat += 1 }
     if outcome == "tied" { tally.tied += 1 }

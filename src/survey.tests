@@ -36,8 +36,19 @@ test "a trait with nothing to compare is untestable" {
 }
 
 test "the scores and the peak match the plain model" (seed: u64) {
-  plants = model.field(seed)
-  variation = F64(Int(model.variation(plants)))
+  expect_model_scores(model.field(seed))
+}
+
+test "the scores and the peak match the plain model in a field of real size" (
+  seed: u64,
+  kind: model.Trait,
+) {
+  set_time_limit(120s)
+  expect_model_scores(model.real_field(seed, kind))
+}
+
+fn expect_model_scores(plants: [model.Plant]) {
+  variation = model.variation(plants)
   if not model.is_testable(plants) {
     expect survey_of(model.call_text(plants)) fails Untestable(_)
     return
@@ -50,7 +61,7 @@ test "the scores and the peak match the plain model" (seed: u64) {
   freedom = measured.size - Set.of(measured.map(plant => plant.plot)).size + 1
   for scored in survey.scored {
     part = explained[scored.marker] else panic("the model has no score for this marker")
-    share = F64(part.top) / F64(part.bottom) / variation
+    share = part.over(variation).to_float()
     expect (1.0 - F64(10).pow(-2.0 * scored.lod / F64(freedom)) - share).abs() < 1e-12
   }
 

@@ -1,12 +1,36 @@
 import ./model
 import ./samples { trial_of }
 
+// Expects a batch to match the plain model, and returns its outcomes.
+fn checked_batch(plants: [model.Plant], seed: u64, batch: Int) -> [Outcome; batch_size] {
+  outcomes = trial_of(model.call_text(plants), seed).run_batch(batch)
+  expect outcomes.map(outcome => "{outcome.name}")
+    == model.outcomes(plants, seed, batch * batch_size, (batch + 1) * batch_size)
+  outcomes
+}
+
 test "each shuffle's outcome matches the plain model" (field: u64, seed: u64, batch: u8) {
   plants = model.field(field)
-  if not model.is_testable(plants) { return }
-  for lane, outcome in trial_of(model.call_text(plants), seed).run_batch(batch) {
-    expect outcome.name == model.outcome(plants, seed, Int(batch) * batch_size + lane)
-  }
+  if model.is_testable(plants) { _ = checked_batch(plants, seed, batch) }
+}
+
+test "outcomes match the plain model in a field of real size" (
+  field: u64,
+  kind: model.Trait,
+  seed: u64,
+  batch: u16,
+) {
+  set_time_limit(120s)
+  _ = checked_batch(model.real_field(field, kind), seed, batch)
+}
+
+// These fields were picked because their shuffles don't all end the same way.
+test "each kind of trait has shuffles on both sides of its peak in a field of real size" {
+  set_time_limit(120s)
+  (kind, field) = each((model.Trait.depth, 7), (:wilting, 2), (:death, 0), (:extreme, 8))
+  outcomes = checked_batch(model.real_field(u64(field), kind), 1, 0)
+  expect outcomes.has(:below) and outcomes.has(:beat)
+  if kind is :death { expect outcomes.has(:tied) }
 }
 
 // Wherever the one high value lands, some marker sets that plant apart, as an A or as a B.
