@@ -1,3 +1,5 @@
+import big { Integer }
+
 // 243 * 0.95^242 is the first of its kind under 0.001.
 test "a peak that no shuffle reaches is linked after 242" {
   expect Rule {}.verdict(Tally { shuffles: each(0, 1, 241) }) is none
@@ -15,6 +17,61 @@ test "a close case goes on to the end of its budget" {
   expect Rule {}.verdict(Tally { shuffles: 99_999, beat: 4_900 }) is none
   expect Rule {}.verdict(Tally { shuffles: 100_000, beat: 4_900 }) == :undecided
   expect Rule { budget: 242 }.verdict(Tally { shuffles: 242 }) == :linked
+}
+
+// The stopping rule in exact arithmetic. Returns the verdict after each number of hits.
+fn exact_verdicts(alpha: Alpha, shuffles: Size) -> List<Verdict?> {
+  (hit, miss) = (alpha.units, 1_000_000_000 - alpha.units)
+  whole = Integer.from_int(hit + miss).pow(shuffles)
+  var chance = Integer.from_int(miss).pow(shuffles), verdicts = List<Verdict?>()
+  for hits in 0..=shuffles {
+    side: Verdict = if hits * miss < (shuffles - hits) * hit { :linked } else { :hopeless }
+    is_ruled_out = chance.mul_int(1_000 * (shuffles + 1)).compare(whole) <= 0
+    verdicts.push(if is_ruled_out { side } else { none })
+    next =
+      chance.mul_int((shuffles - hits) * hit).div_rem_floor(Integer.from_int((hits + 1) * miss))
+    chance = (next else panic("alpha is under 1")).quotient
+  }
+
+  verdicts
+}
+
+fn expect_exact_verdicts(alpha: Alpha, shuffles: Size) {
+  for hits, verdict in exact_verdicts(alpha, shuffles) {
+    tied = hits / 3
+    expect Rule { alpha }.verdict(Tally { shuffles, beat: hits - tied, tied }) == verdict
+  }
+}
+
+test "every count of up to 300 shuffles gets the verdict that exact arithmetic gives" {
+  alphas: List<Alpha> = [0.000000001, 0.0005, 0.01, 0.05, 0.5, 0.9995, 0.999999999]
+  alpha = alphas[each(0..alphas.size)]
+  for shuffles in 0..=300 { expect_exact_verdicts(alpha, shuffles) }
+}
+
+test "any alpha gets the verdicts that exact arithmetic gives" (alpha: Alpha, shuffles: u16) {
+  expect_exact_verdicts(alpha, shuffles % 2_000)
+}
+
+// Each row has alpha, the shuffles, the most hits that are linked and the fewest that are hopeless.
+// They were worked out to 50 digits with Python's decimal module.
+const long_scans: List<(Alpha, Size, Size, Size)> = [
+  (0.05, 10_000, 395, 611),
+  (0.05, 100_000, 4_648, 5_359),
+  (0.05, 10_000_000, 496_158, 503_851),
+  (0.001, 100_000, 49, 160),
+  (0.00001, 10_000_000, 43, 169),
+  (0.5, 10_000_000, 4_991_414, 5_008_586),
+  (0.999, 10_000_000, 9_989_403, 9_990_586),
+]
+
+test "a long scan is decided at exactly the right counts" {
+  (alpha, shuffles, linked, hopeless) = long_scans[each(0..long_scans.size)]
+  rule = Rule { alpha, budget: shuffles }
+  for beat in max(2 * linked - hopeless, 0)..=min(2 * hopeless - linked, shuffles) {
+    expect rule.verdict(Tally { shuffles, beat })
+      == if beat <= linked { :linked } else if beat >= hopeless { :hopeless } else { :undecided }
+  }
 }
 
 // This adds up the chance of every path of counts, for the worst case: a p-value of exactly alpha.
