@@ -12,8 +12,10 @@ pub const max_budget = 10_000_000
 pub type Probability = Decimal(9)
 pub type Alpha = Probability where 0 < it < 1
 pub type Budget = Int where 1 <= it <= max_budget
+pub type Count = Int where 0 <= it <= max_budget
 
-pub data Tally { shuffles: Size = 0, beat: Size = 0, tied: Size = 0 } where beat + tied <= shuffles
+pub data Tally { shuffles: Count = 0, beat: Count = 0, tied: Count = 0 }
+  where beat + tied <= shuffles
 
 pub type Verdict = linked | hopeless | undecided
 
@@ -22,28 +24,90 @@ pub data Rule { alpha: Alpha = 0.05, budget: Budget = 100_000 }
 
 // Returns none if the trait needs another shuffle.
 pub fn Rule.verdict(self, tally: Tally) -> Verdict? {
-  spec hits = (tally.beat + tally.tied) * 1_000_000_000
-  claim if result is some(:linked) { hits < @alpha.units * tally.shuffles }
-  claim if result is some(:hopeless) { hits > @alpha.units * tally.shuffles }
+  spec excess = excess_hits(tally, @alpha.units)
+  spec is_decided = result is some(:linked | :hopeless)
+
+  // A trait is decided as soon as the counts rule alpha out, and on the side that they show.
+  claim is_decided == tally.rules_out(@alpha.units)
+  claim if result is some(:linked) { excess < 0 }
+  claim if result is some(:hopeless) { excess > 0 }
+
+  // Counts that could easily be luck never decide it, and overwhelming ones always do.
+  claim if could_be_luck(tally, @alpha.units) { not is_decided }
+  claim if is_overwhelming(tally, @alpha.units) { is_decided }
+
   claim if result is some(:undecided) { tally.shuffles >= @budget }
   claim if result is none { tally.shuffles < @budget }
+  claim never panics
 
-  if tally.rules_out(F64(@alpha.units) / F64(certain.units)) {
-    seen = tally.hits() * certain.units
-    allowed = tally.shuffles * @alpha.units
-    if seen < allowed { return :linked }
-    if seen > allowed { return :hopeless }
+  if tally.rules_out(@alpha.units) {
+    return if tally.hits() * certain.units < tally.shuffles * @alpha.units {
+      :linked
+    } else {
+      :hopeless
+    }
   }
 
   if tally.shuffles >= @budget { :undecided } else { none }
+}
+
+// How many more shuffles beat or tied the peak than a p-value would lead one to expect. Both that
+// and `p` are in billionths.
+spec fn excess_hits(tally: Tally, p: Int) -> Int {
+  (tally.beat + tally.tied) * 1_000_000_000 - tally.shuffles * p
+}
+
+// The square of that excess's standard error.
+spec fn variance(tally: Tally, p: Int) -> Int { tally.shuffles * p * (1_000_000_000 - p) }
+
+// The hits are within 2.5 standard errors of what's expected.
+spec fn could_be_luck(tally: Tally, p: Int) -> Bool {
+  4 * excess_hits(tally, p) * excess_hits(tally, p) <= 25 * variance(tally, p)
+}
+
+// The hits are more than 7 standard errors, and 16 shuffles on top of that, from what's expected.
+spec fn is_overwhelming(tally: Tally, p: Int) -> Bool {
+  beyond = excess_hits(tally, p).abs() - 16 * 1_000_000_000
+  beyond > 0 and beyond * beyond > 49 * variance(tally, p)
+}
+
+// What those limits come to at the default alpha. The real stopping points are 242 and 3.
+pub proof fn at_five_percent(rule: Rule, tally: Tally) {
+  require rule.alpha.units == 50_000_000
+  claim if rule.verdict(tally) is some(:linked) { tally.shuffles > 100 }
+  claim if tally.beat + tally.tied == 0 and tally.shuffles >= 1_600 {
+    rule.verdict(tally) is some(:linked)
+  }
+
+  claim if tally.beat + tally.tied == tally.shuffles and tally.shuffles >= 30 {
+    rule.verdict(tally) is some(:hopeless)
+  }
 }
 
 const certain: Probability = 1
 
 fn Tally.hits(self) -> Int { @beat + @tied }
 
-// `p` is strictly between 0 and 1.
-fn Tally.rules_out(self, p: F64) -> Bool {
+// `p` is in billionths.
+fn Tally.rules_out(self, p: Int) -> Bool {
+  require 0 < p < certain.units
+  claim if could_be_luck(self, p) { not result }
+  claim if is_overwhelming(self, p) { result }
+
+  // The prover can't follow logarithms, so the plain cases are settled in whole numbers. That
+  // changes no answer. Ruling p out takes over 2.6 standard errors, by the chi-squared bound on the
+  // binomial. Up to `max_budget` shuffles, 7 and 16 more hits are enough, by Bernstein's
+  // inequality.
+  gap = (i128(@hits()) * certain.units - i128(@shuffles) * p).abs()
+  spread = i128(@shuffles) * p * (certain.units - p)
+  if 4 * gap * gap <= 25 * spread { return false }
+  beyond = gap - 16 * certain.units
+  if beyond > 0 and beyond * beyond > 49 * spread { return true }
+
+  @is_unlikely(F64(p) / F64(certain.units))
+}
+
+fn Tally.is_unlikely(self, p: F64) -> Bool {
   hits = @hits()
   misses = @shuffles - hits
   ln_ways = ln_factorial(@shuffles + 1) - ln_factorial(hits) - ln_factorial(misses)
@@ -65,7 +129,7 @@ fn Tally.edge(self, start: Int, end: Int) -> Probability {
   var inside = start, outside = end
   while (inside - outside).abs() > 1 {
     middle = (inside + outside) / 2
-    if @rules_out(F64(middle) / F64(certain.units)) { outside = middle } else { inside = middle }
+    if @rules_out(middle) { outside = middle } else { inside = middle }
   }
 
   Probability.units(outside)

@@ -74,6 +74,19 @@ test "a long scan is decided at exactly the right counts" {
   }
 }
 
+test "the whole-number shortcuts give the formula's answer at any size" (
+  alpha: Alpha,
+  shuffles: Budget,
+) {
+  p = F64(alpha.units) / 1e9
+  error = (F64(shuffles) * p * (1.0 - p)).sqrt()
+  for step in -200..=200 {
+    beat = (F64(shuffles) * p + F64(step) * (error + 2.0) / 20.0).to_int_clamped(0, shuffles)
+    tally = Tally { shuffles, beat }
+    expect tally.rules_out(alpha.units) == tally.is_unlikely(p)
+  }
+}
+
 // This adds up the chance of every path of counts, for the worst case: a p-value of exactly alpha.
 test "the chance of a wrong verdict is under one in a thousand" {
   rule = Rule { alpha: 0.2, budget: 400 }
