@@ -19,6 +19,21 @@ pub fn to_values(readings: [Reading?]) -> List<Value?> {
   claim result.size == readings.size
   claim every plant, reading in readings { (result[plant] is none) == (reading is none) }
 
+  // Every value is its own reading, times one scale for all, rounded to the nearest whole number.
+  claim every plant, reading in readings {
+    if reading is some(number) and result[plant] is some(value) {
+      F64(value) == (number * decimal_scale(readings)).round()
+    }
+  }
+
+  // A measurement comes out as zero only if it's too small to show beside the others.
+  claim every plant, reading in readings {
+    if reading is some(number) and result[plant] is some(0) {
+      number.abs() < 1e-22
+        or any other in readings { other is some(large) and number.abs() < 1e-14 * large.abs() }
+    }
+  }
+
   scale = decimal_scale(readings)
   readings.map(reading => reading.map(number => to_value(number, scale)))
 }
@@ -26,16 +41,33 @@ pub fn to_values(readings: [Reading?]) -> List<Value?> {
 // Returns the power of ten that keeps 15 digits of the largest reading. A float holds that many
 // digits exactly, and powers of ten up to 1e22.
 fn decimal_scale(readings: [Reading?]) -> F64 {
+  claim 0.09 <= result <= 1e22
+  claim is_fine_enough(result, readings)
+
   var scale = 1e22
   for reading in readings {
+    invariant 0.09 <= scale <= 1e22 and is_fine_enough(scale, readings)
+
     number = reading else continue
-    while (number.abs() * scale).round() > F64(max_value) { scale /= 10.0 }
+    while (number.abs() * scale).round() > F64(max_value) {
+      invariant 0.09 <= scale <= 1e22 and is_fine_enough(scale, readings)
+
+      scale /= 10.0
+      prove number.abs() * scale >= 0.99e14
+    }
   }
 
   scale
 }
 
+spec fn is_fine_enough(scale: F64, readings: [Reading?]) -> Bool {
+  scale == 1e22
+    or any reading in readings { reading is some(number) and number.abs() * scale >= 0.99e14 }
+}
+
 fn to_value(reading: Reading, scale: F64) -> Value {
+  claim F64(result) == (reading * scale).round()
+
   (reading * scale).round().to_int(-max_value, max_value) else panic("the scale fits every reading")
 }
 

@@ -56,6 +56,19 @@ fn Reader.add_marker(edit self, words: [Str]) {
 }
 
 fn Reader.add_trait(edit self, words: [Str]) {
+  // Each plant gets the word in its own position.
+  claim if succeeds {
+    @measured is some(measured)
+      and measured.readings.size == words.size - 1
+      and every plant, reading in measured.readings {
+        if reading is some(number) {
+          words[plant + 1].to_float() == number
+        } else {
+          words[plant + 1] == "NA"
+        }
+      }
+  }
+
   study = @study else fail Invalid { reason: "send the plots first" }
   if @measured is not none { fail Invalid { reason: "a call has only one trait" } }
   name = words.first() else fail Invalid { reason: "expected trait NAME MEASUREMENT..." }
@@ -111,6 +124,11 @@ fn parse_name(word: Str) -> Text {
 
 fn parse_reading(word: Str) -> Reading? {
   claim if word == "NA" { succeeds and result is none } else { fails or result is not none }
+  claim if succeeds and result is some(reading) {
+    word.to_float() is some(number) and number == reading
+  }
+
+  claim if word.to_float() is some(number) and number.abs() <= 999_999_999_999_999.0 { succeeds }
 
   if word == "NA" { return none }
   if parse_number(word) is some(number) and Reading.of(number) is some(reading) { return reading }
