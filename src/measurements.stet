@@ -14,6 +14,17 @@ pub type Value = Int where -max_value <= it <= max_value
 pub data Plot { name: Text, plants: List<Plant>, values: List<Value> }
   where plants.size == values.size
 
+// No plant is listed twice, in one plot or in two.
+pub spec fn are_separate(plots: [Plot]) -> Bool {
+  every i, one in plots {
+    every j, other in plots {
+      every a, plant in one.plants {
+        every b, twin in other.plants { plant != twin or (i == j and a == b) }
+      }
+    }
+  }
+}
+
 // Moves the decimal point of every reading by the same number of places, which changes no score.
 pub fn to_values(readings: [Reading?]) -> List<Value?> {
   claim result.size == readings.size
@@ -94,6 +105,8 @@ pub fn group_by_plot(plot_of: [Text], values: [Value?]) -> List<Plot> {
   claim every plot in result {
     every at in 1..plot.plants.size { plot.plants[at - 1] < plot.plants[at] }
   }
+
+  claim are_separate(result)
 
   var plots = List<Plot>()
   for plant, name in plot_of {

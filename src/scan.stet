@@ -1,5 +1,6 @@
 // A trait's shuffling, which goes on a turn at a time until there's a verdict.
-import ./trial { Outcome, Trial, batch_size }
+import ./rows { batch_size }
+import ./trial { Outcome, Trial }
 import ./verdict { Rule, Tally, Verdict }
 
 // About how many nanoseconds of work make a turn. It's estimated from the data and never timed, so

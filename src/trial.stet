@@ -5,14 +5,11 @@
 // Neighboring markers differ in few plants, so each sum is updated from the one before.
 import bitset { BitSet }
 import masks
-import ./measurements { Plot }
+import ./measurements { Plot, are_separate }
+import ./rows { Lanes, batch_size, deal }
 import ./score { Limits, Scorer }
-import ./shuffle { shuffled }
 import ./study { Study }
 import ./survey { Survey }
-
-// This many shuffles run side by side, in the lanes of vector instructions.
-pub const batch_size = 16
 
 // How a shuffle's highest score, at any marker, compares with the real peak.
 pub type Outcome = below | tied | beat
@@ -24,13 +21,14 @@ pub type Trial {
   steps: List<Step>,
   pub readonly batch_cost: Int,  // roughly how many nanoseconds a batch takes
 }
+  claim are_separate(@plots)
 
 // A marker, as the measured plants that join and leave the B side after the marker before it.
 type Step { joining: BitSet, leaving: BitSet, limits: Limits }
 
-type Lanes = [Int; batch_size]
-
 pub fn Trial.new(study: Study, take plots: List<Plot>, survey: Survey, seed: u64) -> Trial {
+  proved require are_separate(plots)
+
   scorer = Scorer(plots)
   measured = BitSet.of(plots.flat_map(plot => plot.plants.map(plant => Size(plant))))
   var steps = List<Step>(), previous = BitSet()
@@ -60,15 +58,7 @@ fn without(take plants: BitSet, others: BitSet) -> BitSet {
 
 // Runs the shuffles whose numbers start at `batch * batch_size`.
 pub fn Trial.run_batch(self, batch: Int) -> [Outcome; batch_size] {
-  // No step names a plant that wasn't measured, so its row is never read.
-  var rows = List<Lanes>.filled(@plant_count, [0; batch_size])
-  for lane in 0..batch_size {
-    for plot, values in shuffled(@plots, @seed, batch * batch_size + lane) {
-      for at, plant in @plots[plot].plants { rows[plant][lane] = values[at] }
-    }
-  }
-
-  compare_with_peak(@steps, rows)
+  compare_with_peak(@steps, deal(@plots, @plant_count, @seed, batch))
 }
 
 simd fn compare_with_peak(steps: [Step], rows: [Lanes]) -> [Outcome; batch_size] {
