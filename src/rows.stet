@@ -62,7 +62,7 @@ spec fn stays_in_plots(rows: [Lanes], lane: Int, plots: [Plot]) -> Bool {
   }
 }
 
-spec fn value_of(rows: [Lanes], plant: Int, lane: Int) -> Int {
+pub spec fn value_of(rows: [Lanes], plant: Int, lane: Int) -> Int {
   if 0 <= plant < rows.size and 0 <= lane < batch_size { rows[plant][lane] } else { 0 }
 }
 

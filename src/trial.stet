@@ -4,11 +4,11 @@
 // marker's limits are worked out once, and a shuffle takes just additions and comparisons.
 // Neighboring markers differ in few plants, so each sum is updated from the one before.
 import bitset { BitSet }
-import masks
 import ./measurements { Plot, are_separate }
 import ./rows { Lanes, batch_size, deal }
-import ./score { Limits, Scorer }
-import ./study { Study }
+import ./score { Limits, Scorer, Span }
+import ./study { Marker, Study }
+import ./sums { PlantBits, total }
 import ./survey { Survey }
 
 // How a shuffle's highest score, at any marker, compares with the real peak.
@@ -21,18 +21,39 @@ pub type Trial {
   steps: List<Step>,
   pub readonly batch_cost: Int,  // roughly how many nanoseconds a batch takes
 }
-  claim are_separate(@plots)
+  claim are_separate(@plots) and is_chain(@steps)
+
+  // A plant that wasn't measured is in no sum.
+  claim every step in @steps {
+    every plant: Int {
+      if step.side.has(plant) { is_measured(@plots, plant) }
+    }
+  }
 
 // A marker, as the measured plants that join and leave the B side after the marker before it.
-type Step { joining: BitSet, leaving: BitSet, limits: Limits }
+type Step { joining: PlantBits, leaving: PlantBits, limits: Limits, side: ProofOnly<BitSet> }
 
 pub fn Trial.new(study: Study, take plots: List<Plot>, survey: Survey, seed: u64) -> Trial {
   proved require are_separate(plots)
+  claim result.plots == old plots and result.seed == seed
+
+  // Every scored marker has a step, whose side is all of its measured B plants.
+  claim result.steps.size == survey.scored.size
+  claim every at, step in result.steps {
+    is_side_of(step.side, study.markers[survey.scored[at].marker], old plots)
+  }
 
   scorer = Scorer(plots)
-  measured = BitSet.of(plots.flat_map(plot => plot.plants.map(plant => Size(plant))))
+  measured = measured_plants(plots)
   var steps = List<Step>(), previous = BitSet()
-  for scored in survey.scored {
+  for at, scored in survey.scored {
+    invariant steps.size == at and is_chain(steps)
+    invariant every plant: Int { previous.has(plant) == is_in_side_before(steps, at, plant) }
+    invariant every done, step in steps {
+      survey.scored[done].marker < study.markers.size
+        and is_side_of(step.side, study.markers[survey.scored[done].marker], plots)
+    }
+
     var from_b = study.markers[scored.marker].from_b
     from_b.retain_all(measured)
     score = scorer.score(from_b) else panic("the survey scored this marker")
@@ -40,6 +61,7 @@ pub fn Trial.new(study: Study, take plots: List<Plot>, survey: Survey, seed: u64
       joining: without(from_b, previous),
       leaving: without(previous, from_b),
       limits: scorer.limits(score, survey.peak_score),
+      side: proof_only(from_b),
     })
 
     previous = from_b
@@ -51,31 +73,57 @@ pub fn Trial.new(study: Study, take plots: List<Plot>, survey: Survey, seed: u64
   Trial { plots, plant_count, seed, steps, batch_cost }
 }
 
-fn without(take plants: BitSet, others: BitSet) -> BitSet {
-  plants.remove_all(others)
-  plants
+fn measured_plants(plots: [Plot]) -> BitSet {
+  claim every plant: Int { result.has(plant) == is_measured(plots, plant) }
+
+  BitSet.of(plots.flat_map(plot => plot.plants.map(plant => Size(plant))))
+}
+
+fn without(plants: BitSet, others: BitSet) -> PlantBits {
+  claim every plant: Int {
+    result.plants.has(plant) == (plants.has(plant) and not others.has(plant))
+  }
+
+  var left = plants
+  left.remove_all(others)
+  PlantBits(left)
 }
 
 // Runs the shuffles whose numbers start at `batch * batch_size`.
 pub fn Trial.run_batch(self, batch: Int) -> [Outcome; batch_size] {
+  claim every lane in 0..batch_size {
+    result[lane] == plain_outcome(@steps, deal(@plots, @plant_count, @seed, batch), lane)
+  }
+
   compare_with_peak(@steps, deal(@plots, @plant_count, @seed, batch))
 }
 
 simd fn compare_with_peak(steps: [Step], rows: [Lanes]) -> [Outcome; batch_size] {
+  proved require is_chain(steps)
+  claim every lane in 0..batch_size { result[lane] == plain_outcome(steps, rows, lane) }
+
   var sums = [0; batch_size], reached = [0; batch_size], passed = [0; batch_size]
-  for step in steps {
-    each_row(rows, step.joining, row => {
-      for lane in 0..batch_size { sums[lane] += row[lane] }
-    })
-
-    each_row(rows, step.leaving, row => {
-      for lane in 0..batch_size { sums[lane] -= row[lane] }
-    })
-
-    for lane in 0..batch_size {
-      reached[lane] |= Int(step.limits.below.excludes(sums[lane]))
-      passed[lane] |= Int(step.limits.below_or_tied.excludes(sums[lane]))
+  for at, step in steps {
+    invariant every lane in 0..batch_size {
+      sums[lane] == total_before(steps, at, rows, lane, rows.size)
     }
+
+    invariant every lane in 0..batch_size {
+      (reached[lane] != 0) == any done in 0..at { reaches(steps[done], rows, lane) }
+    }
+
+    invariant every lane in 0..batch_size {
+      (passed[lane] != 0) == any done in 0..at { passes(steps[done], rows, lane) }
+    }
+
+    step.joining.apply(:add, rows, edit sums)
+    step.leaving.apply(:subtract, rows, edit sums)
+    prove every lane in 0..batch_size { sums[lane] == total(rows, step.side, lane, rows.size) } by {
+      step_updates_total(steps, at, rows, lane, rows.size)
+    }
+
+    mark_outside(step.limits.below, sums, edit reached)
+    mark_outside(step.limits.below_or_tied, sums, edit passed)
   }
 
   var outcomes = [Outcome.below; batch_size]
@@ -88,12 +136,69 @@ simd fn compare_with_peak(steps: [Step], rows: [Lanes]) -> [Outcome; batch_size]
   outcomes
 }
 
-inline fn each_row(rows: [Lanes], plants: BitSet, visit: fn(Lanes)) {
-  for at, word in plants.key() {
-    var left = word
-    while left != 0 {
-      visit(rows[64 * at + masks.first_set_bit(left)])
-      left = masks.clear_first_set_bit(left)
+inline fn mark_outside(span: Span, sums: Lanes, edit marks: Lanes) {
+  claim every lane in 0..batch_size {
+    (marks[lane] != 0) == ((old marks)[lane] != 0 or is_outside(span, sums[lane]))
+  }
+
+  for lane in 0..batch_size { marks[lane] |= Int(span.excludes(sums[lane])) }
+}
+
+// What a shuffle comes to if each marker's B plants are added up afresh.
+spec fn plain_outcome(steps: [Step], rows: [Lanes], lane: Int) -> Outcome {
+  if not any step in steps { reaches(step, rows, lane) } { return :below }
+  if any step in steps { passes(step, rows, lane) } { :beat } else { :tied }
+}
+
+spec fn reaches(step: Step, rows: [Lanes], lane: Int) -> Bool {
+  is_outside(step.limits.below, total(rows, step.side, lane, rows.size))
+}
+
+spec fn passes(step: Step, rows: [Lanes], lane: Int) -> Bool {
+  is_outside(step.limits.below_or_tied, total(rows, step.side, lane, rows.size))
+}
+
+spec fn is_outside(span: Span, sum: Int) -> Bool { not (span.low <= sum <= span.high) }
+
+spec fn is_measured(plots: [Plot], plant: Int) -> Bool {
+  any plot in plots {
+    any listed in plot.plants { listed == plant }
+  }
+}
+
+spec fn is_side_of(side: BitSet, marker: Marker, plots: [Plot]) -> Bool {
+  every plant: Int {
+    side.has(plant) == (marker.from_b.has(plant) and is_measured(plots, plant))
+  }
+}
+
+// Each step's plants are exactly those by which its side differs from the one before.
+spec fn is_chain(steps: [Step]) -> Bool {
+  every at, step in steps {
+    every plant: Int {
+      step.joining.plants.has(plant)
+          == (step.side.has(plant) and not is_in_side_before(steps, at, plant))
+        and step.leaving.plants.has(plant)
+          == (is_in_side_before(steps, at, plant) and not step.side.has(plant))
     }
   }
+}
+
+spec fn is_in_side_before(steps: [Step], at: Int, plant: Int) -> Bool {
+  0 < at <= steps.size and 0 <= plant <= Int.max_value() and steps[at - 1].side.has(plant)
+}
+
+spec fn total_before(steps: [Step], at: Int, rows: [Lanes], lane: Int, end: Int) -> Int {
+  if 0 < at <= steps.size { total(rows, steps[at - 1].side, lane, end) } else { 0 }
+}
+
+proof fn step_updates_total(steps: [Step], at: Int, rows: [Lanes], lane: Int, end: Int) {
+  require is_chain(steps), 0 <= at < steps.size
+  claim total(rows, steps[at].side, lane, end)
+    == total_before(steps, at, rows, lane, end)
+      + total(rows, steps[at].joining.plants, lane, end)
+      - total(rows, steps[at].leaving.plants, lane, end)
+  decreases end
+
+  if end > 0 { step_updates_total(steps, at, rows, lane, end - 1) }
 }
