@@ -14,6 +14,19 @@ pub data Settings { seed: u64? = none, rule: Rule = Rule {}, min_lod: F64 = 2.0 
 
 // Returns the measured plants, grouped by plot.
 pub fn Request.plots(self) -> List<Plot> {
+  spec values = measurements.to_values(@measured.readings)
+  claim every plot in result {
+    every at, plant in plot.plants {
+      @study.plot_of.get(plant) == plot.name
+        and plant < values.size
+        and values[plant] == plot.values[at]
+    }
+  }
+
+  claim every plant, reading in @measured.readings {
+    reading is none or any plot in result { plot.plants.has(plant) }
+  }
+
   measurements.group_by_plot(@study.plot_of, measurements.to_values(@measured.readings))
 }
 
@@ -23,7 +36,7 @@ pub type Reader { study: Study? = none, measured: Trait? = none }
 pub fn Reader.new() -> Reader { Reader {} }
 
 // Takes the call's next line, and returns the request if that line completes it.
-pub fn Reader.add_line(edit self, bytes: [u8]) -> Request? {
+pub fn Reader.add_line(edit self, bytes: [u8]) -> Request? uses nothing {
   line = bytes.utf8() else fail Invalid { reason: "a line has to be UTF-8" }
   if line.starts_with("#") { return none }
 
@@ -81,6 +94,10 @@ fn Reader.add_trait(edit self, words: [Str]) {
 }
 
 fn Reader.finish(edit self, settings: Settings) -> Request {
+  claim if succeeds {
+    identical(result.settings, settings) and identical(some(result.measured), old @measured)
+  }
+
   study = @study.take() else fail Invalid { reason: "send the plots first" }
   if study.markers.is_empty() { fail Invalid { reason: "send a marker before the scan" } }
   measured = @measured.take() else fail Invalid { reason: "send the trait before the scan" }
@@ -88,8 +105,14 @@ fn Reader.finish(edit self, settings: Settings) -> Request {
 }
 
 fn parse_settings(words: [Str]) -> Settings {
+  // A seed that the caller gives is the one that's kept.
+  claim if succeeds { has_seed_of(result, words) }
+
   var settings = Settings {}, given = Set<Text>()
-  for word in words {
+  for at, word in words {
+    invariant has_seed_of(settings, words[..at])
+    invariant every done in words[..at] { done.cut('=').0 != "seed" or given.has("seed") }
+
     (name, some(value)) = word.cut('=') else fail Invalid { reason: "expected SETTING=VALUE" }
     match name {
       "seed" => settings.seed = value.to_u64()
@@ -107,6 +130,14 @@ fn parse_settings(words: [Str]) -> Settings {
   }
 
   settings
+}
+
+spec fn has_seed_of(settings: Settings, words: [Str]) -> Bool {
+  every word in words {
+    if word.cut('=') is ("seed", some(value)) {
+      settings.seed is not none and settings.seed == value.to_u64()
+    }
+  }
 }
 
 fn parse_alpha(word: Str) -> Alpha? { Alpha.of(try Probability.read(word)) }

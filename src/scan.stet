@@ -19,6 +19,10 @@ pub fn Scan.new(take trial: Trial, rule: Rule) -> Scan {
   Scan { trial: Frozen.of(trial), rule, tally: Tally {} }
 }
 
+pub spec fn Scan.is_of(self, trial: Trial, rule: Rule) -> Bool {
+  identical(@trial.value, trial) and @rule == rule
+}
+
 pub fn Scan.verdict(self) -> Verdict? { @rule.verdict(@tally) }
 
 pub fn Scan.after_turn(self) -> Scan {
@@ -59,6 +63,22 @@ fn Scan.run_batch(edit self) {
 pub proof fn turns_dont_matter(a: Scan, b: Scan) {
   require identical(a.trial, b.trial), a.rule == b.rule
   claim if a.verdict() is not none and b.verdict() is not none { a.tally == b.tally }
+}
+
+pub spec fn Scan.continues(self, start: Scan) -> Bool {
+  identical(@trial, start.trial) and @rule == start.rule
+}
+
+// The tally counts the trial's shuffles up to the first that gives a verdict, which is this one.
+pub spec fn Scan.ends_with(self, verdict: Verdict, tally: Tally) -> Bool {
+  tally.beat == count_of(@trial.value, :beat, tally.shuffles)
+    and tally.tied == count_of(@trial.value, :tied, tally.shuffles)
+    and @rule.verdict(tally) == verdict
+    and every earlier in 0..tally.shuffles { is_open_after(@trial.value, @rule, earlier) }
+}
+
+pub proof fn only_one_ending(scan: Scan, a: (Verdict, Tally), b: (Verdict, Tally)) {
+  claim if scan.ends_with(a.0, a.1) and scan.ends_with(b.0, b.1) { a == b }
 }
 
 fn outcome_of(trial: Trial, number: Size) -> Outcome {

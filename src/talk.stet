@@ -4,13 +4,11 @@ import net
 import tasks
 import server/listener { Connection }
 import server/slots
-import ./regions
 import ./replies
 import ./request { Reader, Request }
 import ./scan { Scan }
-import ./score { Scorer }
-import ./survey { Survey, Untestable }
-import ./trial { Trial }
+import ./setup { prepare }
+import ./survey { Untestable }
 
 const max_line_size = 512 << 10  // enough for the longest plot name for every plant
 const fresh_seeds = 1 << 48      // small enough that a spreadsheet or R won't round one
@@ -27,19 +25,29 @@ pub const options: listener.Options = listener.Options {
 }
 
 pub fn handle_connection(edit connection: Connection, workers: Workers) {
-  var scan = open_call(edit connection, workers) else return
-  loop {
-    scan = take_turn(edit connection, workers, () => scan.after_turn())
-    if scan.verdict() is some(verdict) {
-      return connection.send(replies.closing(verdict, scan.tally))
-    }
+  claim before run_to_verdict(_, _, scan) { is_callers_own(scan) }
+  claim run_to_verdict.calls.size <= 1
+  claim never uses replies.closing except [run_to_verdict]
 
-    connection.send(replies.progress(scan.tally))
+  scan = open_call(edit connection, workers) else return
+  run_to_verdict(edit connection, workers, scan)
+}
+
+// The scan was made from the call that this connection sent, with its seed if it gave one.
+spec fn is_callers_own(scan: Scan) -> Bool {
+  any read_request(_) returned some(request) {
+    any prepare(given, seed) returned prepared {
+      identical(given, request)
+        and (request.settings.seed is none or request.settings.seed == seed)
+        and identical(prepared.1, scan)
+    }
   }
 }
 
 // Reads a call and sends its scores. Returns none if the call was refused.
 fn open_call(edit connection: Connection, workers: Workers) -> Scan? {
+  claim if succeeds and result is some(opened) { is_callers_own(opened) }
+
   request = try read_request(edit connection)
   seed = request.settings.seed else u64(Random.below(fresh_seeds))
   (opening, scan) = take_turn(
@@ -55,13 +63,26 @@ fn open_call(edit connection: Connection, workers: Workers) -> Scan? {
   scan
 }
 
-fn prepare(request: Request, seed: u64) -> (Text, Scan) {
-  Request { study, settings, .. } = request
-  plots = request.plots()
-  survey = Survey(study.markers, Scorer(plots))
-  promising = regions.promising(study.markers, survey.scored, settings.min_lod)
-  scan = Scan(Trial(study, plots, survey, seed), settings.rule)
-  (replies.opening(request, survey, promising, seed), scan)
+fn run_to_verdict(edit connection: Connection, workers: Workers, start: Scan) {
+  // The verdict and its counts follow from the scan alone, however long each turn had to wait.
+  claim before replies.closing(verdict, tally) { start.ends_with(verdict, tally) }
+  claim if succeeds {
+    any replies.closing(_, _) returned line {
+      last Connection.send(_, bytes) returned _ and bytes == line
+    }
+  }
+
+  var scan = start
+  loop {
+    invariant scan.continues(start)
+
+    scan = take_turn(edit connection, workers, () => scan.after_turn())
+    if scan.verdict() is some(verdict) {
+      return connection.send(replies.closing(verdict, scan.tally))
+    }
+
+    connection.send(replies.progress(scan.tally))
+  }
 }
 
 // Waits behind the other open calls for a free worker, and runs `work` on another thread. A call
@@ -71,6 +92,8 @@ fn take_turn<R: Copy + Owned, E: Copy>(
   workers: Workers,
   work: pure fn() -> R fails E,
 ) -> R {
+  claim if succeeds { work() returns done and identical(result, done) }
+
   connection.flush()
   turn = slots.run_when_free(
     "workers",

@@ -35,7 +35,7 @@ type Step { joining: PlantBits, leaving: PlantBits, limits: Limits, side: ProofO
 
 pub fn Trial.new(study: Study, take plots: List<Plot>, survey: Survey, seed: u64) -> Trial {
   proved require are_separate(plots)
-  claim result.plots == old plots and result.seed == seed
+  claim result.is_of(old plots, seed)
 
   // Every scored marker has a step, whose side is all of its measured B plants.
   claim result.steps.size == survey.scored.size
@@ -71,6 +71,10 @@ pub fn Trial.new(study: Study, take plots: List<Plot>, survey: Survey, seed: u64
   moves = steps.sum(step => step.joining.count() + step.leaving.count())
   batch_cost = 3_000 + 100 * plant_count + 400 * plots.size + 10 * steps.size + 3 * moves
   Trial { plots, plant_count, seed, steps, batch_cost }
+}
+
+pub spec fn Trial.is_of(self, plots: [Plot], seed: u64) -> Bool {
+  @plots == plots and @seed == seed
 }
 
 fn measured_plants(plots: [Plot]) -> BitSet {
