@@ -89,6 +89,32 @@ test "calls that compete for workers each get the reply that they get alone" wit
   })
 }
 
+// Its opening has 1,500 regions, which is more than the network holds for a caller.
+fn long_winded_call() -> Text {
+  markers = List.filled_by(1_500, number => "marker m{number} chromosome{number} 0 AABB\n")
+  "plots n n n n\n{markers.join("")}trait t 1 2 5 6\nscan seed=1\n"
+}
+
+test "callers who don't read hold up nobody, and are dropped after a minute" with scenarios {
+  with_server(() => {
+    text = long_winded_call()
+    whole = call("alone", text)
+    usual = call("alone", "{strong}scan seed=1\n")
+
+    // They outnumber the workers.
+    for name in ["late", "never", "third"] { expect write_bytes(name, text, 0s).bytes() == "" }
+    wait(1s)
+    since = checkpoint()
+    expect call("other", "{strong}scan seed=1\n") == usual
+    expect checkpoint().at - since.at < 1000
+
+    wait(30s)
+    expect call("late", "") == whole
+    wait(2m)
+    expect not call("never", "").any(line => line.starts_with("verdict"))
+  })
+}
+
 test "a bad line ends the call, and is named" with scenarios {
   with_server(() => {
     expect call("a", "plots n n s\n\nmarker m1 1 0 AB\nscan\n")
