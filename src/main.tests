@@ -1,6 +1,7 @@
 // These tests run the real main on a simulated network and clock.
 import tasks
 import server/scenarios { checkpoint, send_sigterm, wait, write_bytes, write_bytes_until }
+import ./model
 
 fn with_server(scenario: fn()) {
   scenarios.run(main, settings: ["--listen", "127.0.0.1:8090", "--workers", "2"], scenario)
@@ -58,6 +59,20 @@ test "a strong trait is linked, a weak one stops early, and a small budget decid
       == "verdict hopeless shuffles=3 beat=3 tied=0 p_low=0.062996052 p_high=1"
     expect call("c", "{strong}scan seed=1 budget=3\n").last()
       == "verdict undecided shuffles=3 beat=0 tied=0 p_low=0 p_high=0.937003948"
+  })
+}
+
+test "a verdict on a field of real size has the plain model's counts" with scenarios {
+  set_time_limit(120s)
+  plants = model.real_field(0, :death)
+  outcomes = model.outcomes(plants, 1, 0, 20)
+  (beat, tied) = (outcomes.count(name => name == "beat"), outcomes.count(name => name == "tied"))
+  expect 0 < tied < beat
+  with_server(() => {
+    reply = call("a", "{model.call_text(plants)}scan seed=1 alpha=0.5 budget=20\n")
+    expect reply[reply.size - 1].starts_with(
+      "verdict undecided shuffles=20 beat={beat} tied={tied} "
+    )
   })
 }
 
@@ -134,6 +149,29 @@ test "a caller who goes silent is told so" with scenarios {
     _ = write_bytes("a", "plots n n\n", 1s)
     wait(50s)
     expect call("a", "") == ["error timed_out the call took too long to arrive"]
+  })
+}
+
+test "a call has ten minutes to arrive, however steadily it comes" with scenarios {
+  with_server(() => {
+    _ = write_bytes("a", "plots n n\n", 1s)
+    for number in 0..19 {
+      wait(30s)
+      expect write_bytes("a", "marker m{number} 1 0 AB\n", 100ms).bytes() == ""
+    }
+
+    wait(30s)
+    expect call("a", "trait t 1 2\nscan\n") == ["error timed_out the call took too long to arrive"]
+  })
+}
+
+test "of markers that tie, the peak names the first sent and the region the lowest" with scenarios {
+  with_server(() => {
+    study = "plots n n n n\nmarker first 1 9 AABB\nmarker lowest 1 2 BBAA\nmarker last 1 5 AABB"
+    expect call("a", "{study}\ntrait depth 1 2 5 6\nscan seed=1\n")[1..3] == [
+      "peak marker=first chromosome=1 position=9 lod=2.461",
+      "region marker=lowest chromosome=1 position=2 lod=2.461 from=2 to=9",
+    ]
   })
 }
 
