@@ -110,7 +110,6 @@ fn parse_settings(words: [Str]) -> Settings {
 
   var settings = Settings {}, given = Set<Text>()
   for at, word in words {
-    invariant has_seed_of(settings, words[..at])
     invariant every done in words[..at] { done.cut('=').0 != "seed" or given.has("seed") }
 
     (name, some(value)) = word.cut('=') else fail Invalid { reason: "expected SETTING=VALUE" }

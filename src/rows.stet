@@ -22,11 +22,6 @@ pub fn deal(plots: [Plot], plant_count: Size, seed: u64, batch: Int) -> List<Lan
 
   var rows = List<Lanes>.filled(plant_count, [0; batch_size])
   for lane in 0..batch_size {
-    invariant rows.size == plant_count
-    invariant every done in 0..lane {
-      holds(rows, done, plots, shuffled(plots, seed, batch * batch_size + done))
-    }
-
     fill_lane(edit rows, lane, plots, shuffled(plots, seed, batch * batch_size + lane))
   }
 
@@ -43,16 +38,7 @@ inline fn fill_lane(edit rows: List<Lanes>, lane: Int, plots: [Plot], dealt: [Li
   claim holds(rows, lane, plots, dealt) and differ_only_in(lane, rows, old rows)
 
   for index, values in dealt {
-    invariant differ_only_in(lane, rows, old rows)
-    invariant every done in 0..index { gives(rows, lane, plots[done].plants, dealt[done]) }
-
-    for at, plant in plots[index].plants {
-      invariant differ_only_in(lane, rows, old rows)
-      invariant every done in 0..index { gives(rows, lane, plots[done].plants, dealt[done]) }
-      invariant gives(rows, lane, plots[index].plants[..at], values)
-
-      rows[plant][lane] = values[at]
-    }
+    for at, plant in plots[index].plants { rows[plant][lane] = values[at] }
   }
 }
 

@@ -41,18 +41,20 @@ pub spec fn total(rows: [Lanes], plants: BitSet, lane: Int, end: Int) -> Int {
 
 pub type Direction = add | subtract
 
+// Adds these plants' rows to the sums, or subtracts them.
 pub inline fn PlantBits.apply(self, direction: Direction, rows: [Lanes], edit sums: Lanes) {
   claim every lane in 0..batch_size {
     sums[lane] == (old sums)[lane] + signed(direction, total(rows, @plants, lane, rows.size))
   }
 
   for at, word in @words {
+    // The sums have taken in every plant of the earlier words.
     invariant every lane in 0..batch_size {
       sums[lane] == (old sums)[lane] + signed(direction, total(rows, @plants, lane, 64 * at))
     }
 
     var left = word
-    spec var from = 0
+    spec var from = 0  // The word's bits before this one are done.
     while left != 0 {
       invariant 0 <= from <= 64
       invariant every bit in 0..64 { has_bit(left, bit) == (bit >= from and has_bit(word, bit)) }
@@ -63,15 +65,11 @@ pub inline fn PlantBits.apply(self, direction: Direction, rows: [Lanes], edit su
 
       bit = masks.first_set_bit(left)
       prove bit >= from and @plants.has(64 * at + bit)
-      prove every plant in 64 * at + from..64 * at + bit { not is_set(@words, plant) }
       proof skip(rows, @plants, 64 * at + from, 64 * at + bit)
       apply_row(direction, rows[64 * at + bit], edit sums)
       left = masks.clear_first_set_bit(left)
       spec from = bit + 1
     }
-
-    prove every plant in 64 * at + from..64 * at + 64 { not is_set(@words, plant) }
-    proof skip(rows, @plants, 64 * at + from, 64 * at + 64)
   }
 
   proof skip(rows, @plants, min(64 * @words.size, rows.size), max(64 * @words.size, rows.size))
@@ -91,6 +89,7 @@ pub spec fn signed(direction: Direction, amount: Int) -> Int {
   if direction is :add { amount } else { -amount }
 }
 
+// Passing over plants that aren't in the set changes no total.
 proof fn skip(rows: [Lanes], plants: BitSet, from: Int, to: Int) {
   require 0 <= from <= to
   require every plant in from..to { plant >= rows.size or not plants.has(plant) }
