@@ -23,4 +23,6 @@
 - Shuffles are worked out 16 at a time, so up to 15 past the deciding one are thrown away unread. They aren't in the counts.
 - A name is printable and at most 64 bytes, markers' names are unique, and a plot can't be `NA`. A line is at most 512 KiB.
 - The first bad line ends a call. A call has 10 minutes to arrive, with no silence over a minute.
+- A caller who leaves a reply unread gets no more turns once the network's buffers fill, and is dropped without a verdict a minute later.
+- The server takes as many calls as fit in half of its memory at 64 MiB each, or fewer if it's short of file descriptors. The next is told `error full`.
 - A shutdown ends each open call after its current turn, with an error in place of a verdict that its seed wouldn't repeat.

@@ -60,17 +60,21 @@ To cancel a call, close its connection. Closing only the sending side is fine.
 
 ## What's proved
 
-- **Missing measurements.** `NA` is never read as a number. The plots that get shuffled hold every measured plant once, in its own plot, and no plant that wasn't measured.
-- **Plots.** A shuffle gives each plot back exactly its own measurements, in some order.
-- **Counts.** A scan's counts are the outcomes of its seed's first shuffles, each counted once, and none after the one that settled the verdict.
-- **Seeds.** Two finished scans with the same data, seed and settings have the same counts, however their work was split into turns.
-- **Verdicts.** A trait is linked only if the share of shuffles that beat or tied its peak is under `alpha`, hopeless only if it's over, and undecided only once the budget is spent.
+- **Measurements.** Each plant gets the number in its own place on the `trait` line, and only `NA` is missing. All of a trait's numbers are multiplied by one scale, and rounded to whole ones. None comes out as zero unless it's under 1e-22 in size, or under 1e-14 of another.
+- **Missing measurements.** The plots that get shuffled hold every measured plant once, in its own plot, and no plant that wasn't measured. In a shuffle, a marker's sum is that of exactly its measured B plants.
+- **Plots.** In every shuffle, the plants of a plot hold exactly that plot's measurements, in some order.
+- **Outcomes.** Whether a shuffle counts as beating or tying the peak follows from each scored marker's sum and that marker's limits, as if every sum were added up afresh. The proof stops at the limits, which are only tested.
+- **Counts.** A verdict's counts are the outcomes of the call's first shuffles, each counted once, up to the one that settled the verdict. The proof stops at the numbers that are handed over to be written as a line.
+- **Seeds.** Those shuffles are made from the call that was read on that connection and from a seed, which is the caller's if there is one, and from nothing else. They have only one possible verdict and set of counts, however the work was split into turns. This doesn't promise that a call gets its turns.
+- **Verdicts.** A trait is linked only if the share of shuffles that beat or tied its peak is under `alpha`, hopeless only if it's over, and undecided only once the budget is spent. No scan goes past its budget.
+- **Stopping.** A trait is never linked or hopeless while that share is within 2.5 standard errors of `alpha`. It always is once the count is off by more than 7 standard errors plus 16 shuffles. At the default `alpha`, a link takes over 100 shuffles, a peak that no shuffle reaches is linked by 1,600, and one that all of them reach is hopeless by 30. The exact stopping point between those bounds is only tested.
 
 ## What's only tested
 
-- The scores, the peak, and whether each shuffle beat it, tied it or fell short. That includes handing the shuffled values back to their plants. These are compared with a plain model in exact fractions.
-- When the counts are clear enough to stop, the one chance in 1,000, and the range of p-values.
-- Regions, the rest of reading a call, and writing the reply.
-- Taking turns, getting the same reply from a busy server, shutting down, and the largest sizes.
+- The scores, which markers are skipped, the peak, and each marker's limits, which are the sums at which it would tie or beat the peak. Scores and outcomes are compared with a plain model in exact fractions, in small fields and in ones of 200 to 400 plants and 200 to 300 markers on several chromosomes.
+- That a shuffle makes every arrangement equally likely.
+- The exact stopping point, which takes logarithms. It's compared with exact arithmetic for up to 2,000 shuffles, and with 50-digit answers at a few sizes up to the largest budget. The one chance in 1,000 and the range of p-values are tested too.
+- Regions, the rest of reading a call (including each plant's plot and parents), and writing the reply (including the seed that it reports).
+- Taking turns, that a caller who hangs up frees the workers, that one who doesn't read holds up nobody, a full server, time limits, shutting down, and the largest sizes.
 
-Overflow and indexes are checked at run time, and a failed check ends only its own call.
+Overflow and indexes are checked at run time, and so is that every scaled measurement fits in 15 digits. A failed check ends only its own call. The proofs are about calls that pass those checks.
