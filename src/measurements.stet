@@ -54,21 +54,40 @@ pub fn to_values(readings: [Reading?]) -> List<Value?> {
 fn decimal_scale(readings: [Reading?]) -> F64 {
   claim 0.09 <= result <= 1e22
   claim is_fine_enough(result, readings)
+  claim every reading in readings { fits(reading, result) }
 
   var scale = 1e22
-  for reading in readings {
+  for at, reading in readings {
+    invariant every done in readings[..at] { fits(done, scale) }
     invariant 0.09 <= scale <= 1e22 and is_fine_enough(scale, readings)
 
     number = reading else continue
     while (number.abs() * scale).round() > F64(max_value) {
       invariant 0.09 <= scale <= 1e22 and is_fine_enough(scale, readings)
+      invariant every done in readings[..at] { fits(done, scale) }
 
+      prove every done in readings[..at] { fits(done, scale / 10.0) } by { still_fits(done, scale) }
       scale /= 10.0
       prove number.abs() * scale >= 0.99e14
     }
   }
 
   scale
+}
+
+spec fn fits(reading: Reading?, scale: F64) -> Bool {
+  if reading is some(number) { (number.abs() * scale).round() <= F64(max_value) } else { true }
+}
+
+proof fn still_fits(reading: Reading?, scale: F64) {
+  require 0.09 <= scale <= 1e22, fits(reading, scale)
+  claim fits(reading, scale / 10.0)
+
+  if reading is some(number) {
+    prove 0.0 <= number.abs() <= 1e15
+    prove number.abs() * scale <= 2e15
+    prove number.abs() * (scale / 10.0) <= 3e14
+  }
 }
 
 spec fn is_fine_enough(scale: F64, readings: [Reading?]) -> Bool {
