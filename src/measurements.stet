@@ -83,11 +83,7 @@ proof fn still_fits(reading: Reading?, scale: F64) {
   require 0.09 <= scale <= 1e22, fits(reading, scale)
   claim fits(reading, scale / 10.0)
 
-  if reading is some(number) {
-    prove 0.0 <= number.abs() <= 1e15
-    prove number.abs() * scale <= 2e15
-    prove number.abs() * (scale / 10.0) <= 3e14
-  }
+  if reading is some(number) { prove 0.0 <= number.abs() <= 1e15 }
 }
 
 spec fn is_fine_enough(scale: F64, readings: [Reading?]) -> Bool {
