@@ -30,3 +30,8 @@ test "an infinite peak has a region too" {
   curve = [("1", 0.0, 9.0), ("1", 1.0, 9.0), ("1", 2.0, F64.infinity())]
   expect regions_of(curve) == [("1", 1.0, 2.0)]
 }
+
+test "a weak marker at the peak's own position doesn't cut its region short" {
+  shared = [("1", 10.0, 0.5), ("1", 10.0, 6.0), ("1", 10.0, 0.2)]
+  expect regions_of([("1", 0.0, 0.1)] + shared + [("1", 20.0, 0.1)]) == [("1", 0.0, 20.0)]
+}
