@@ -35,3 +35,21 @@ test "a weak marker at the peak's own position doesn't cut its region short" {
   shared = [("1", 10.0, 0.5), ("1", 10.0, 6.0), ("1", 10.0, 0.2)]
   expect regions_of([("1", 0.0, 0.1)] + shared + [("1", 20.0, 0.1)]) == [("1", 0.0, 20.0)]
 }
+
+test "on any map, a region has just the gaps that touch or lie between its strong markers" (
+  points: List<(u8, u8)>,
+  peak_at: u8,
+) {
+  others = points.map(((position, lod)) => ("1", F64(position % 8), F64(lod % 11) / 2.0))
+  curve = others + [("1", F64(peak_at % 8), 6.0)]
+  [(_, from, to)] = regions_of(each(curve, curve.reversed())) else panic("there's one region")
+  strong = curve.filter(point => point.2 >= 4.5).map(point => point.1)
+  var positions = curve.map(point => point.1).sorted()
+  positions.dedup()
+  expect positions.has(from) and positions.has(to)
+  for at in 1..positions.size {
+    (left, right) = (positions[at - 1], positions[at])
+    expect (from <= left and right <= to)
+      == (strong.any(position => position <= right) and strong.any(position => position >= left))
+  }
+}
