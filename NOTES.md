@@ -17,7 +17,7 @@
 ## Other rules
 - A trait's measurements are rounded at the 15th digit of its largest one, and to at most 22 places. Scores are compared exactly from there.
 - A LOD is n/2 × log10(variation within plots ÷ what the marker leaves of it), where n is the measured plants, less one for each of their plots after the first. A marker that leaves nothing has a LOD of `Infinity`.
-- If markers tie for the peak, it's the one that was sent first. A region names the one with the lowest position.
+- If markers tie for the peak, it's the one that was sent first. A region names the one with the lowest position, and of those the first sent.
 - A trait is `untestable`, and gets no verdict, if no plot has two different measurements or every marker is skipped.
 - Shuffle number i, from 0, uses `random.stream(seed, i)`, and takes the plots in the order of their first measured plants. Changing that would change the counts of seeds that people have published.
 - Shuffles are worked out 16 at a time, so up to 15 past the deciding one are thrown away unread. They aren't in the counts.

@@ -49,7 +49,7 @@ A call can have 5,000 plants and 100,000 markers, up to 50 million plants × mar
 |-|-|
 | `started` | What's being used. A marker is `skipped` if no plot has measured plants from both parents. |
 | `peak` | The marker with the highest LOD, from a regression that gives each plot its own mean. |
-| `region` | A chromosome's best marker, and the span within 1.5 LOD of it, plus one marker each way. The strongest comes first. These are leads, and only the peak gets a verdict. |
+| `region` | A chromosome's best marker, and the span within 1.5 LOD of it, out to the next position each way that has a scored marker. The strongest comes first. These are leads, and only the peak gets a verdict. |
 | `progress` | The counts so far, after each turn that didn't decide the trait. |
 | `verdict` | The last line: `linked`, `hopeless`, or `undecided` if the budget ran out. |
 | `error CODE WHY` | The last line otherwise. The code is `bad_request`, `untestable`, `timed_out`, `full` or `shutting_down`. |

@@ -18,14 +18,18 @@ pub fn promising(markers: [Marker], scored: [Scored], min_lod: F64) -> List<Regi
   regions.sorted_by(region => -region.best.lod)
 }
 
-// Spans the markers within `lod_drop` of the chromosome's best. It reaches one marker further each
-// way, because the gene may lie anywhere in the gap before the score falls.
+// Spans the markers within `lod_drop` of the chromosome's best. It reaches one position further
+// each way, because the gene may lie anywhere in the gap before the score falls. Several markers
+// may share a position.
 fn support_interval(markers: [Marker], in_order: [Scored]) -> Region {
   best = in_order.max_by(entry => entry.lod) else panic("a chromosome has a marker")
   cutoff = best.lod - lod_drop
+  positions = in_order.map(entry => markers[entry.marker].position)
   first = in_order.find_where(entry => entry.lod >= cutoff) else panic("the best is one")
   last = in_order.find_last_where(entry => entry.lod >= cutoff) else panic("the best is one")
-  before = in_order[max(first - 1, 0)]
-  after = in_order[min(last + 1, in_order.size - 1)]
-  Region { best, from: markers[before.marker].position, to: markers[after.marker].position }
+  Region {
+    best,
+    from: positions.last_where(position => position < positions[first]) else positions[first],
+    to: positions.first_where(position => position > positions[last]) else positions[last],
+  }
 }
