@@ -68,3 +68,10 @@ test "no line makes the reader panic" (start: u8, rest: List<u8>) {
   starts = ["", "plots ", "marker ", "trait t ", "scan "]
   _ = reader.add_line(concat([starts[start % starts.size], rest])) catch _ { none }
 }
+
+// Rounded at 22 places, the first would be a perfect link, and the second would be all zeros.
+test "measurements that are too small to keep are refused" {
+  values = each("1e-22 1.4e-22 5e-22 5.4e-22", "0 NA -5e-30 -6e-30")
+  expect refusal("plots n n n n\nmarker m 1 0 AABB\ntrait t {values}\nscan")
+    == "these measurements are too small to keep their digits, so use a smaller unit"
+}
