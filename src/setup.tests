@@ -1,0 +1,20 @@
+import ./model
+import ./samples { parse }
+import ./study { Invalid }
+
+fn reply_to(call: Str) -> Text {
+  (opening, scan) = prepare(parse("{call}scan budget=16 min_lod=0"), 1)
+  opening + replies.progress(scan.after_turn().tally)
+}
+
+test "a trait's unit never changes its reply, though too large a one is refused" (field: u64) {
+  plants = model.field(field)
+  if not model.is_testable(plants) { return }
+
+  in_tenths = model.call_text(plants)
+  usual = reply_to(in_tenths)
+  for power in List.filled_by(40, step => 14 - step) + [-100, -320] {
+    reply = reply_to(in_tenths.replace("e-1", "e{power}")) catch Invalid(_) { "refused" }
+    expect reply == if power >= -22 { usual } else { "refused" }
+  }
+}
