@@ -15,7 +15,7 @@
 6. I'm never told "linked" or "hopeless" unless the counts support it. If the budget runs out first, I'm told "undecided".
 
 ## Other rules
-- A trait's measurements are rounded at the 15th digit of its largest one, and to at most 22 places. Scores are compared exactly from there.
+- A trait's measurements are rounded at the 15th digit of its largest one, and to at most 22 places. Scores are compared exactly from there. A trait is refused if all its measurements are under 1e-15 in size and one has more than 22 places.
 - A LOD is n/2 × log10(variation within plots ÷ what the marker leaves of it), where n is the measured plants, less one for each of their plots after the first. A marker that leaves nothing has a LOD of `Infinity`.
 - If markers tie for the peak, it's the one that was sent first. A region names the one with the lowest position, and of those the first sent.
 - A trait is `untestable`, and gets no verdict, if no plot has two different measurements or every marker is skipped.

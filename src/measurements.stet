@@ -2,6 +2,7 @@
 import ./study { Plant, max_plants }
 
 pub const max_value = 999_999_999_999_999
+const max_scale = 1e22  // the largest power of ten that a float holds exactly
 
 // A measurement as it was sent.
 pub type Reading = F64 where it.abs() <= F64(max_value)
@@ -23,6 +24,14 @@ pub spec fn are_separate(plots: [Plot]) -> Bool {
       }
     }
   }
+}
+
+// Returns true if rounding at 22 places, the most that `to_values` keeps, would change a reading
+// and leave even the largest with under 8 digits.
+pub fn are_too_small(readings: [Reading?]) -> Bool {
+  numbers = readings.filter_map(reading => reading)
+  numbers.all(number => number.abs() < 1e-15)
+    and numbers.any(number => (number * max_scale).round() / max_scale != number)
 }
 
 // Moves the decimal point of every reading by the same number of places, which changes no score.
@@ -49,14 +58,14 @@ pub fn to_values(readings: [Reading?]) -> List<Value?> {
   readings.map(reading => reading.map(number => to_value(number, scale)))
 }
 
-// Returns the power of ten that keeps 15 digits of the largest reading. A float holds that many
-// digits exactly, and powers of ten up to 1e22.
+// Returns the power of ten that keeps 15 digits of the largest reading, or else `max_scale`. A
+// float holds that many digits exactly.
 fn decimal_scale(readings: [Reading?]) -> F64 {
   claim 0.09 <= result <= 1e22
   claim is_fine_enough(result, readings)
   claim every reading in readings { fits(reading, result) }
 
-  var scale = 1e22
+  var scale = max_scale
   for at, reading in readings {
     invariant every done in readings[..at] { fits(done, scale) }
     invariant 0.09 <= scale <= 1e22 and is_fine_enough(scale, readings)

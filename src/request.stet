@@ -90,6 +90,12 @@ fn Reader.add_trait(edit self, words: [Str]) {
     fail Invalid { reason: "got {readings.size} measurements for {study.plant_count()} plants" }
   }
 
+  if measurements.are_too_small(readings) {
+    fail Invalid {
+      reason: "these measurements are too small to keep their digits, so use a smaller unit",
+    }
+  }
+
   @measured = Trait { name: parse_name(name), readings }
 }
 

@@ -75,3 +75,8 @@ test "measurements that are too small to keep are refused" {
   expect refusal("plots n n n n\nmarker m 1 0 AABB\ntrait t {values}\nscan")
     == "these measurements are too small to keep their digits, so use a smaller unit"
 }
+
+test "small measurements are accepted if they keep all their digits, or the largest keeps 8" {
+  values = each("0 -0 NA 0", "9.999999e-16 1e-22 0 NA", "-1e-15 1e-30 0 0", "1 2 3 5.551115e-17")
+  expect refusal("plots n n n n\nmarker m 1 0 AABB\ntrait t {values}\nscan") == "accepted"
+}
