@@ -1,0 +1,28 @@
+#!/usr/bin/env bash
+set -e
+# Tries the example client on what can go wrong while it sends a call.
+examples=$(dirname "$0")/../examples
+
+fail() { echo "$1" >&2; exit 1; }
+
+mkfifo ready
+"$PROGRAM" --listen "127.0.0.1:$PORT" >ready &
+server=$!
+trap 'kill $server; wait $server' EXIT
+exec 4<ready
+read -r _ <&4
+
+scan() { "$examples/scan.sh" "127.0.0.1:$PORT" "$@" seed=42 </dev/null; }
+
+# Prints a line, and then comments for half a minute, like a large study on a slow network.
+slow_study() {
+  echo "$1"
+  for _ in {1..300}; do printf '#%8000s\n' '' && sleep 0.1 || return; done
+}
+
+expect_refusal() {
+  if reply=$(scan <(slow_study "$2") "$examples/wilting.txt"); then fail "a refused call passed"; fi
+  [[ $reply == "error $1"* ]] || fail "expected error $1, and got: $reply"
+}
+
+expect_refusal "bad_request line 1:" "plots n NA"
