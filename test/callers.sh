@@ -67,6 +67,9 @@ done
 
 if scan_wilting; then fail "a full server took another call"; fi
 [ "$(cat reply)" = "error full the server has no room for another call" ] || fail "got: $(cat reply)"
+
+# A caller who's still sending is told the same.
+"$examples/scan.sh" "127.0.0.1:$PORT" <(timeout 30 yes '#') /dev/null | cmp - reply
 if is_idle; then fail "the open calls aren't being worked on"; fi
 
 # Hanging up with lines unread resets the connection. A caller who has read them all looks, to the

@@ -26,3 +26,4 @@ expect_refusal() {
 }
 
 expect_refusal "bad_request line 1:" "plots n NA"
+expect_refusal "bad_request a line has at most" "$(printf '#%600000s' '')"
