@@ -6,9 +6,11 @@ if [ $# -lt 3 ]; then
   exit 2
 fi
 
+exec 4<"$2" 5<"$3"  # A missing file ends this before the server is left waiting for it.
 exec 3<>"/dev/tcp/${1%:*}/${1##*:}"
-awk 1 "$2" "$3" >&3  # Unlike cat, this ends each file's last line.
-echo scan "${@:4}" >&3
+
+# Unlike cat, awk ends each file's last line. If the server stops reading, its reply says why.
+(awk 1 "$2" "$3" && echo scan "${@:4}") >&3 || echo "the call wasn't sent in full" >&2
 
 status=1
 while IFS= read -r line <&3; do
