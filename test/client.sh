@@ -27,3 +27,15 @@ expect_refusal() {
 
 expect_refusal "bad_request line 1:" "plots n NA"
 expect_refusal "bad_request a line has at most" "$(printf '#%600000s' '')"
+
+# A file's name changes nothing, and a file that's missing is never sent as an empty one.
+scan "$examples/study.txt" "$examples/wilting.txt" >usual
+for name in "water=low.txt" "two words" "-" "-f" "*"; do
+  cp "$examples/study.txt" "./$name"
+  scan "$name" "$examples/wilting.txt" | cmp - usual
+  cp "$examples/wilting.txt" "./$name"
+  scan "$examples/study.txt" "$name" | cmp - usual
+done
+
+if scan missing.txt "$examples/wilting.txt" >reply; then fail "a missing file passed"; fi
+[ ! -s reply ] || fail "a call was made without its study"
