@@ -10,7 +10,7 @@ exec 4<"$2" 5<"$3"  # A missing file ends this before the server is left waiting
 exec 3<>"/dev/tcp/${1%:*}/${1##*:}"
 
 # Unlike cat, awk ends each file's last line. If the server stops reading, its reply says why.
-(awk 1 "$2" "$3" && echo scan "${@:4}") >&3 || echo "the call wasn't sent in full" >&2
+(awk 1 <&4 && awk 1 <&5 && echo scan "${@:4}") >&3 || echo "the call wasn't sent in full" >&2
 
 status=1
 while IFS= read -r line <&3; do
