@@ -37,6 +37,19 @@ pub fn Reader.new() -> Reader { Reader {} }
 
 // Takes the call's next line, and returns the request if that line completes it.
 pub fn Reader.add_line(edit self, bytes: [u8]) -> Request? uses nothing {
+  // Only a trait line changes the trait, and a scan line hands it over with that line's seed.
+  claim if succeeds {
+    bytes.utf8() is some(text)
+      and if result is some(request) {
+        has_seed_of(request.settings, text.words().list()[1..])
+          and identical(some(request.measured), old @measured)
+      } else {
+        identical(@measured, old @measured)
+          or (text.words().list().first() == "trait"
+            and is_trait_of(@measured, text.words().list()[1..]))
+      }
+  }
+
   line = bytes.utf8() else fail Invalid { reason: "a line has to be UTF-8" }
   if line.starts_with("#") { return none }
 
@@ -69,18 +82,7 @@ fn Reader.add_marker(edit self, words: [Str]) {
 }
 
 fn Reader.add_trait(edit self, words: [Str]) {
-  // Each plant gets the word in its own position.
-  claim if succeeds {
-    @measured is some(measured)
-      and measured.readings.size == words.size - 1
-      and every plant, reading in measured.readings {
-        if reading is some(number) {
-          words[plant + 1].to_float() == number
-        } else {
-          words[plant + 1] == "NA"
-        }
-      }
-  }
+  claim if succeeds { is_trait_of(@measured, words) }
 
   study = @study else fail Invalid { reason: "send the plots first" }
   if @measured is not none { fail Invalid { reason: "a call has only one trait" } }
@@ -97,6 +99,19 @@ fn Reader.add_trait(edit self, words: [Str]) {
   }
 
   @measured = Trait { name: parse_name(name), readings }
+}
+
+// Each plant gets the word in its own position.
+spec fn is_trait_of(kept: Trait?, words: [Str]) -> Bool {
+  kept is some(measured)
+    and measured.readings.size == words.size - 1
+    and every plant, reading in measured.readings {
+      if reading is some(number) {
+        words[plant + 1].to_float() == number
+      } else {
+        words[plant + 1] == "NA"
+      }
+    }
 }
 
 fn Reader.finish(edit self, settings: Settings) -> Request {

@@ -109,6 +109,15 @@ fn take_turn<R: Copy + Owned, E: Copy>(
 
 // Returns none if a line was bad, once the caller has been told why.
 fn read_request(edit connection: Connection) -> Request? {
+  // The reader gets each line just as it arrived, and its request is passed on as it is.
+  claim before Reader.add_line(_, bytes) {
+    last Connection.read_line returned line and bytes == line
+  }
+
+  claim if succeeds and result is some(whole) {
+    last Reader.add_line returned some(parsed) and identical(parsed, whole)
+  }
+
   connection.mark_idle()  // A shutdown doesn't wait for a caller who hasn't begun.
   var reader = Reader(), line_number = 0
   loop {
