@@ -104,6 +104,13 @@ test "calls that compete for workers each get the reply that they get alone" wit
   })
 }
 
+test "lines after the scan line change nothing" with scenarios {
+  with_server(() => {
+    text = close_case("seed=1 budget=70")
+    expect call("a", "{text}\nscan seed=2\n") == call("b", text)
+  })
+}
+
 // Its opening has 1,500 regions, which is more than the network holds for a caller.
 fn long_winded_call() -> Text {
   markers = List.filled_by(1_500, number => "marker m{number} chromosome{number} 0 AABB\n")

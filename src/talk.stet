@@ -28,6 +28,7 @@ pub fn handle_connection(edit connection: Connection, workers: Workers) {
   claim before run_to_verdict(_, _, scan) { is_callers_own(scan) }
   claim run_to_verdict.calls.size <= 1
   claim never uses replies.closing except [run_to_verdict]
+  claim never uses slots.Slots except [run_on_worker]
 
   scan = open_call(edit connection, workers) else return
   run_to_verdict(edit connection, workers, scan)
@@ -85,8 +86,7 @@ fn run_to_verdict(edit connection: Connection, workers: Workers, start: Scan) {
   }
 }
 
-// Waits behind the other open calls for a free worker, and runs `work` on another thread. A call
-// never holds a worker while it talks to its caller, so a slow one can't hold up the rest.
+// Sends the reply so far, and then has a worker run `work`.
 fn take_turn<R: Copy + Owned, E: Copy>(
   edit connection: Connection,
   workers: Workers,
@@ -95,16 +95,26 @@ fn take_turn<R: Copy + Owned, E: Copy>(
   claim if succeeds { work() returns done and identical(result, done) }
 
   connection.flush()
-  turn = slots.run_when_free(
+  if run_on_worker(workers, work) is some(done) { return done }
+
+  connection.mark_idle()  // Every line so far is whole, so the caller can still be told why.
+  fail listener.EndReason.draining
+}
+
+// Waits behind the other open calls for a free worker, and runs `work` on another thread. Returns
+// none if the server is stopping.
+fn run_on_worker<R: Copy + Owned, E: Copy>(workers: Workers, work: pure fn() -> R fails E) -> R? {
+  claim if succeeds and result is some(given) { work() returns done and identical(given, done) }
+
+  // A call never holds a worker while it talks to its caller, so a slow one can't hold up the rest.
+  claim never uses network
+
+  try slots.run_when_free(
     "workers",
     () => if listener.is_draining() { none } else { workers },
     forever,
     () => cores.compute(work),
   )
-  if turn is some(some(done)) { return done }
-
-  connection.mark_idle()  // Every line so far is whole, so the caller can still be told why.
-  fail listener.EndReason.draining
 }
 
 // Returns none if a line was bad, once the caller has been told why.
