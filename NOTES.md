@@ -1,13 +1,7 @@
 # Notes
 
 ## Open questions about the spec
-- Does a shuffle that exactly equals the real peak "beat" it? Ties are common with wilting scores. A verdict counts `beat` and `tied` separately, and both count against a link, which is the cautious choice.
-- Can a marker be unknown for a plant, or come from both parents? The spec says that she knows which parent, so only `A` and `B` are accepted.
-- Should a close case also inherit the unused *budget* of a hopeless one? Its counts would then depend on the other calls. So it inherits only their time on the processor, and its budget is its own.
-- Does each region need a verdict of its own? The spec speaks of one real peak, so only a trait's highest peak is judged, and the other regions are leads.
-- Should a chromosome have more than one region? It gets one, so a second peak that's over 1.5 LOD below its best isn't reported, however far it is above `min_lod`. Reporting it would need a rule for when two peaks are separate.
-- Does "how many shuffles ran" include those that were never looked at? Shuffles are worked out 16 at a time, and up to 15 past the deciding one are thrown away unread. They aren't in the counts. Counting them would change the counts of published seeds.
-- Does any trait need more than 15 digits, or 22 places? A measurement under about 1e-15 of its trait's largest is rounded to zero without a word, and a trait that's too small as a whole is refused (see below). The alternative is to keep every digit, with slower shuffles.
+None.
 
 ## Rules that must always hold
 1. A measurement is never shuffled out of its growing plot, lost or doubled.
@@ -16,11 +10,23 @@
 4. The same call with the same seed gives me the same counts, however busy the server is.
 5. Shuffling stops as soon as my trait is decided, and its turns go to the calls that are still uncertain.
 6. I'm never told "linked" or "hopeless" unless the counts support it. If the budget runs out first, I'm told "undecided".
+7. Every separate peak that reaches `min_lod` gets exactly one region, which contains it. Two regions share at most an end.
+8. `dip` never changes my counts or my verdict, and a seed that I've published gives the counts that it gave before.
 
 ## Other rules
-- A trait's measurements are rounded at the 15th digit of its largest one, and to at most 22 places. Scores are compared exactly from there. A trait is refused if all its measurements are under 1e-15 in size and one has more than 22 places.
+- A shuffle that exactly equals the real peak is counted as `tied`, apart from those that `beat` it. Both count against a link.
+- A close case inherits a hopeless one's time on the processor, and never its budget.
+- A verdict counts the shuffles up to the deciding one. Any that were worked out past it and never read aren't counted.
+- A plant's parent at a marker is `A` or `B`, and never unknown or both.
+- Only a trait's highest peak gets a verdict. The other regions are leads.
+- A trait's measurements are rounded at the 15th digit of its largest one, and to at most 22 places, so one that's under about 1e-15 of the largest becomes zero without a word. The peak and the shuffles are compared exactly from there. A trait is refused if all its measurements are under 1e-15 in size and one has more than 22 places.
 - A LOD is n/2 × log10(variation within plots ÷ what the marker leaves of it), where n is the measured plants, less one for each of their plots after the first. A marker that leaves nothing has a LOD of `Infinity`.
-- If markers tie for the peak, it's the one that was sent first. A region names the one with the lowest position, and of those the first sent.
+- If markers tie for the `peak` line, it names the one that was sent first.
+- A position's score is that of its best scored marker, the first sent if they tie. A position with only skipped markers is passed over. One position outranks another on its chromosome if its score is higher, or is equal and it's the lower position.
+- A position is a peak if its score reaches `min_lod` and, on the way from it to each position that outranks it, some position scores more than `dip` below it. Any finite score is that far below `Infinity`. `dip` is finite, at least 1.5, and 4 by default.
+- Between two neighbouring peaks, the chromosome is cut at the position with the lowest score, the lowest such position if several tie. A region spans the positions within 1.5 LOD of its peak on its own side of the cuts, out to the next scored position each way.
+- The strongest region comes first. Equally strong ones go in the order in which their chromosomes' first scored markers were sent, and on one chromosome by position.
+- Regions are worked out from LODs as 64-bit floats, and not from the three places that the reply shows.
 - A trait is `untestable`, and gets no verdict, if no plot has two different measurements or every marker is skipped.
 - Shuffle number i, from 0, uses `random.stream(seed, i)`, and takes the plots in the order of their first measured plants. Changing that would change the counts of seeds that people have published.
 - A name is printable and at most 64 bytes, markers' names are unique, and a plot can't be `NA`. A line is at most 512 KiB.
