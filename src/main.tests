@@ -182,6 +182,14 @@ test "of markers that tie, the peak names the first sent and the region the lowe
   })
 }
 
+test "of markers that tie at one position, a region names the first sent" with scenarios {
+  with_server(() => {
+    study = "plots n n n n\nmarker weak 1 0 ABAB\nmarker first 1 0 AABB\nmarker last 1 -0 BBAA"
+    expect call("a", "{study}\ntrait depth 1 2 5 6\nscan seed=1\n")[2]
+      == "region marker=first chromosome=1 position=0 lod=2.461 from=0 to=0"
+  })
+}
+
 test "a shutdown doesn't wait for a caller who hasn't begun" with scenarios {
   with_server(() => {
     _ = write_bytes("a", "", 1s)
