@@ -199,3 +199,71 @@ test "a shutdown doesn't wait for a caller who hasn't begun" with scenarios {
     expect checkpoint().at - since.at < 1000
   })
 }
+
+// Markers for twenty plants that measure 1 to 10 and then 21 to 30.
+table parents_of(kind: Str) -> Str {
+  "S"  => "AAAAAAAAAABBBBBBBBBB"  // LOD 11.180
+  "M"  => "AAAAAAAAABBBBBBBBBBB"  // 7.781
+  "L"  => "BAAAAAAAAABBBBBBBBBB"  // 4.978
+  "K"  => "AAAAAABBBBBBBBBBBBBB"  // 3.666
+  "Z"  => "ABABABABABABABABABAB"  // 0.010
+  else => "AAAAAAAAAAAAAAAAAAAA"  // skipped
+}
+
+// Returns the lines for markers of these kinds, on one chromosome at 0, 10, 20 and so on.
+fn row(kinds: Str) -> List<Text> {
+  words = kinds.words().list()
+  List.filled_by(words.size, at => "marker m{at} 1 {10 * at} {parents_of(words[at])}\n")
+}
+
+fn scan_row(markers: [Text], settings: Str = "") -> List<Text> {
+  measured = "trait t 1 2 3 4 5 6 7 8 9 10 21 22 23 24 25 26 27 28 29 30"
+  call("a", "plots{" n".repeat(20)}\n{markers.join("")}{measured}\nscan seed=1 {settings}\n")
+}
+
+// Returns each region of a reply as "position (from, to)".
+fn regions_in(reply: [Text]) -> List<Text> {
+  reply.filter(line => line.starts_with("region ")).map(line => {
+    values = line.words().filter_map(word => word.cut('=').1)
+    "{values[2]} ({values[4]}, {values[5]})"
+  })
+}
+
+test "each separate peak gets a region, if it reaches min_lod" with scenarios {
+  with_server(() => {
+    markers = row("Z S Z Z M Z")
+    expect scan_row(markers)[1..] == [
+      "peak marker=m1 chromosome=1 position=10 lod=11.180",
+      "region marker=m1 chromosome=1 position=10 lod=11.180 from=0 to=20",
+      "region marker=m4 chromosome=1 position=40 lod=7.781 from=30 to=50",
+      "verdict linked shuffles=242 beat=0 tied=0 p_low=0 p_high=0.049952262",
+    ]
+    expect scan_row(markers.reversed()) == scan_row(markers)
+    expect regions_in(scan_row(markers, "min_lod=8")) == ["10 (0, 20)"]
+  })
+}
+
+test "a peak needs a dip on the way to each position that outranks it" with scenarios {
+  with_server(() => {
+    expect regions_in(scan_row(row("Z S L M Z"))) == ["10 (0, 20)"]
+    expect regions_in(scan_row(row("S Z S"))) == ["0 (0, 10)", "20 (10, 20)"]
+    expect regions_in(scan_row(row("S M S"))) == ["0 (0, 20)"]
+    expect regions_in(scan_row(row("S Z L K M Z"))) == ["0 (0, 10)", "40 (30, 50)"]
+  })
+}
+
+test "only a position's best scored marker can make a dip" with scenarios {
+  with_server(() => {
+    expect regions_in(scan_row(row("S Z M"))) == ["0 (0, 10)", "20 (10, 20)"]
+    expect regions_in(scan_row(row("S Z M") + ["marker extra 1 10 {parents_of("L")}\n"]))
+      == ["0 (0, 10)"]
+    expect regions_in(scan_row(row("S skipped S"))) == ["0 (0, 20)"]
+    expect regions_in(scan_row(row("S skipped Z skipped M"))) == ["0 (0, 20)", "40 (20, 40)"]
+  })
+}
+
+test "a chromosome is cut at the first of the lowest positions between two peaks" with scenarios {
+  with_server(() => {
+    expect regions_in(scan_row(row("S Z K Z L"))) == ["0 (0, 10)", "40 (10, 40)"]
+  })
+}

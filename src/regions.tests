@@ -1,7 +1,7 @@
 import bitset { BitSet }
 
 // Takes each marker's chromosome, position and LOD. Returns each region's chromosome and ends.
-fn regions_of(curve: [(Str, F64, F64)]) -> List<(Text, F64, F64)> {
+fn regions_of(curve: [(Str, F64, F64)], dip: Dip = 4.0) -> List<(Text, F64, F64)> {
   markers = curve.map(((chromosome, position, _)) => Marker {
     name: "m",
     chromosome,
@@ -10,7 +10,7 @@ fn regions_of(curve: [(Str, F64, F64)]) -> List<(Text, F64, F64)> {
   })
 
   scored = List.filled_by(curve.size, marker => Scored { marker, lod: curve[marker].2 })
-  promising(markers, scored, 3.0)
+  promising(markers, scored, 3.0, dip)
     .map(region => (markers[region.best.marker].chromosome, region.from, region.to))
 }
 
@@ -24,6 +24,18 @@ test "a region ends one marker past a drop of 1.5, in whatever order the markers
 test "regions come strongest first, stay on their chromosome and leave out weak ones" {
   curve = [("1", 0.0, 3.0), ("X", 5.0, 8.0), ("2", 7.0, 2.9), ("1", 9.0, 0.0)]
   expect regions_of(curve) == [("X", 5.0, 5.0), ("1", 0.0, 9.0)]
+}
+
+test "equally strong regions go by the chromosome that was sent first, and then by position" {
+  curve = [
+    ("X", 7.0, 8.0),
+    ("1", 0.0, 8.0),
+    ("1", 1.0, 0.0),
+    ("1", 2.0, 9.0),
+    ("X", 6.0, 0.0),
+    ("X", 5.0, 8.0),
+  ]
+  expect regions_of(curve) == [("1", 1.0, 2.0), ("X", 5.0, 6.0), ("X", 6.0, 7.0), ("1", 0.0, 1.0)]
 }
 
 test "an infinite peak has a region too" {
@@ -42,7 +54,9 @@ test "on any map, a region has just the gaps that touch or lie between its stron
 ) {
   others = points.map(((position, lod)) => ("1", F64(position % 8), F64(lod % 11) / 2.0))
   curve = others + [("1", F64(peak_at % 8), 6.0)]
-  [(_, from, to)] = regions_of(each(curve, curve.reversed())) else panic("there's one region")
+
+  // No score is more than 6 below another, so there's one peak.
+  [(_, from, to)] = regions_of(each(curve, curve.reversed()), 6.0) else panic("there's one region")
   strong = curve.filter(point => point.2 >= 4.5).map(point => point.1)
   var positions = curve.map(point => point.1).sorted()
   positions.dedup()

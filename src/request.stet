@@ -1,5 +1,6 @@
 // Reads the lines of a call. README.md describes them.
 import ./measurements { Plot, Reading }
+import ./peaks { Dip }
 import ./study { Invalid, Study }
 import ./verdict { Alpha, Budget, Probability, Rule, max_budget }
 
@@ -10,7 +11,7 @@ pub data Request { study: Study, measured: Trait, settings: Settings }
 
 pub data Trait { name: Text, readings: List<Reading?> }
 
-pub data Settings { seed: u64? = none, rule: Rule = Rule {}, min_lod: F64 = 2.0 }
+pub data Settings { seed: u64? = none, rule: Rule = Rule {}, min_lod: F64 = 2.0, dip: Dip = 4.0 }
 
 // Returns the measured plants, grouped by plot.
 pub fn Request.plots(self) -> List<Plot> {

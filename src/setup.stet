@@ -16,7 +16,7 @@ pub fn prepare(request: Request, seed: u64) -> (Text, Scan) uses nothing {
   Request { study, settings, .. } = request
   plots = request.plots()
   survey = Survey(study.markers, Scorer(plots))
-  promising = regions.promising(study.markers, survey.scored, settings.min_lod)
+  promising = regions.promising(study.markers, survey.scored, settings.min_lod, settings.dip)
   scan = Scan(Trial(study, plots, survey, seed), settings.rule)
   (replies.opening(request, survey, promising, seed), scan)
 }
