@@ -39,7 +39,8 @@ One connection carries one trait, as lines of UTF-8. Every line lists the plants
 | `seed` | a fresh one, which is reported | The same call and seed give the same reply. |
 | `alpha` | 0.05 | A trait is linked if its p-value is under this. That allows for all its markers, but not for your other traits. |
 | `budget` | 100000 | The most shuffles to run, up to 10000000. |
-| `min_lod` | 2 | The score that makes a region promising. |
+| `min_lod` | 2 | The score that a peak needs to get a region. |
+| `dip` | 4 | The score has to fall by more than this between two peaks for them to be separate. It's a finite number, at least 1.5, and never changes the counts or the verdict. |
 
 A call can have 5,000 plants and 100,000 markers, up to 50 million plants × markers. On one core, with markers in map order, a shuffle took about 5 µs for 300 plants × 5,000 markers, and 60 µs for 500 × 100,000.
 
@@ -49,14 +50,26 @@ A call can have 5,000 plants and 100,000 markers, up to 50 million plants × mar
 |-|-|
 | `started` | What's being used. A marker is `skipped` if no plot has measured plants from both parents. |
 | `peak` | The marker with the highest LOD, from a regression that gives each plot its own mean. |
-| `region` | A chromosome's best marker, and the span within 1.5 LOD of it, out to the next position each way that has a scored marker. The strongest comes first. These are leads, and only the peak gets a verdict. |
+| `region` | One for each separate peak (see below), with its marker and its span. The strongest comes first. These are leads, and only the highest peak gets a verdict. |
 | `progress` | The counts so far, after each turn that didn't decide the trait. |
 | `verdict` | The last line: `linked`, `hopeless`, or `undecided` if the budget ran out. |
 | `error CODE WHY` | The last line otherwise. The code is `bad_request`, `untestable`, `timed_out`, `full` or `shutting_down`. |
 
-Of a verdict's `shuffles`, `beat` had some marker above the real peak, and `tied` equaled it exactly. Both count against a link. `p_low` to `p_high` is a 99.9% range for the p-value, which stays valid though the scan stops early (Robbins's confidence sequence). The scan stops at the first shuffle that puts `alpha` outside it. So there's at most one chance in 1,000 of a `linked` or `hopeless` that endless shuffling would overturn.
+Of a verdict's `shuffles`, `beat` had some marker above the real peak, and `tied` equaled it exactly. Both count against a link. A verdict counts the shuffles up to the deciding one. They're worked out 16 at a time, and any past that one are never read, and aren't counted.
+
+`p_low` to `p_high` is a 99.9% range for the p-value, which stays valid though the scan stops early (Robbins's confidence sequence). The scan stops at the first shuffle that puts `alpha` outside it. So there's at most one chance in 1,000 of a `linked` or `hopeless` that endless shuffling would overturn.
 
 To cancel a call, close its connection. Closing only the sending side is fine.
+
+## Separate peaks
+
+A position's score is that of its best scored marker, and a position with only skipped markers is passed over. One position outranks another on its chromosome if its score is higher, or is equal and it's the lower position.
+
+A position is a peak if its score reaches `min_lod` and, on the way from it to each position that outranks it, some position scores more than `dip` below it. Any finite score is that far below `Infinity`. So a chromosome's best position needs only `min_lod`.
+
+Between two neighbouring peaks, the chromosome is cut at the position with the lowest score, or the first of them if several tie. A region spans the positions within 1.5 LOD of its peak on its own side of the cuts, out to the next scored position each way. Two regions share at most an end.
+
+Scores alone can't settle whether two peaks are two genes. Genes that are close together may share a region. And a badly typed or misplaced marker can split one gene's region, in which case you can raise `dip`.
 
 ## What's proved
 

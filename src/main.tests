@@ -267,3 +267,21 @@ test "a chromosome is cut at the first of the lowest positions between two peaks
     expect regions_in(scan_row(row("S Z K Z L"))) == ["0 (0, 10)", "40 (10, 40)"]
   })
 }
+
+test "a smaller dip finds another peak, and changes no other line" with scenarios {
+  with_server(() => {
+    markers = row("Z S L M Z")
+    finer = scan_row(markers, "dip={each("2", "1.5")}")
+    expect regions_in(finer) == ["10 (0, 20)", "30 (20, 40)"]
+    expect finer.filter(line => not line.starts_with("region marker=m3 ")) == scan_row(markers)
+  })
+}
+
+test "a bad dip is a bad request" with scenarios {
+  with_server(() => {
+    for settings in ["dip=1.4", "dip=deep", "dip=Infinity", "dip=4 dip=4"] {
+      [line] = scan_row(row("S"), settings) else panic("a refusal is one line")
+      expect line.starts_with("error bad_request line 4: dip ")
+    }
+  })
+}

@@ -144,7 +144,9 @@ fn parse_settings(words: [Str]) -> Settings {
         else fail Invalid { reason: "budget has to be a whole number from 1 to {max_budget}" }
       "min_lod" => settings.min_lod = parse_number(value)
         else fail Invalid { reason: "min_lod has to be a number" }
-      else => fail Invalid { reason: "the settings are seed, alpha, budget and min_lod" }
+      "dip" => settings.dip = parse_dip(value)
+        else fail Invalid { reason: "dip has to be a finite number, at least 1.5" }
+      else => fail Invalid { reason: "the settings are seed, alpha, budget, min_lod and dip" }
     }
 
     if not given.add(name) { fail Invalid { reason: "{name} is set twice" } }
@@ -164,6 +166,8 @@ spec fn has_seed_of(settings: Settings, words: [Str]) -> Bool {
 fn parse_alpha(word: Str) -> Alpha? { Alpha.of(try Probability.read(word)) }
 
 fn parse_budget(word: Str) -> Budget? { Budget.of(try word.to_int()) }
+
+fn parse_dip(word: Str) -> Dip? { Dip.of(try parse_number(word)) }
 
 // Names come back in the replies, so they mustn't hold anything that could pass for a line break.
 fn parse_name(word: Str) -> Text {

@@ -12,6 +12,13 @@ test "each setting is read" {
     == Settings { seed: u64.max_value(), rule: Rule { alpha: 0.01, budget: 9 }, min_lod: 3.5 }
 }
 
+test "dip is 4 unless it's set, and sets nothing else" {
+  expect parse_settings([]).dip == 4.0
+  expect parse_settings(["dip=1.5"]) == Settings { dip: 1.5 }
+  expect parse_settings(["seed=1", "dip=1e308", "budget=9"])
+    == Settings { seed: 1, rule: Rule { budget: 9 }, dip: 1e308 }
+}
+
 fn refusal(call: Str) -> Text {
   _ = parse(call) catch invalid { return invalid.reason }
   "accepted"
@@ -50,7 +57,7 @@ test "a bad trait is refused with the reason" {
 
 test "a bad setting is refused with the reason" {
   expect refusal("scan fast") == "expected SETTING=VALUE"
-  expect refusal("scan lod=3") == "the settings are seed, alpha, budget and min_lod"
+  expect refusal("scan lod=3") == "the settings are seed, alpha, budget, min_lod and dip"
   expect refusal("scan min_lod={each("", "NaN")}") == "min_lod has to be a number"
   expect refusal("scan seed={each("-1", "1.5", "18446744073709551616")}")
     == "seed has to be a whole number from 0 to 2^64 - 1"
@@ -59,6 +66,9 @@ test "a bad setting is refused with the reason" {
   expect refusal("scan budget={each("0", "10000001")}")
     == "budget has to be a whole number from 1 to 10000000"
   expect refusal("scan min_lod=1 min_lod=2") == "min_lod is set twice"
+  expect refusal("scan dip={each("1.4", "-4", "", "deep", "Infinity", "1e999", "NaN")}")
+    == "dip has to be a finite number, at least 1.5"
+  expect refusal("scan dip=4 dip=4") == "dip is set twice"
 }
 
 test "no line makes the reader panic" (start: u8, rest: List<u8>) {
