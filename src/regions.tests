@@ -1,4 +1,6 @@
 import bitset { BitSet }
+import random
+import ./region_model { Point }
 
 // Takes each marker's chromosome, position and LOD. Returns each region's chromosome and ends.
 fn regions_of(curve: [(Str, F64, F64)], dip: Dip = 4.0) -> List<(Text, F64, F64)> {
@@ -65,5 +67,55 @@ test "on any map, a region has just the gaps that touch or lie between its stron
     (left, right) = (positions[at - 1], positions[at])
     expect (from <= left and right <= to)
       == (strong.any(position => position <= right) and strong.any(position => position >= left))
+  }
+}
+
+fn expect_model_regions(points: [Point], min_lod: F64, dip: Dip) {
+  markers = points.map(point => Marker {
+    name: "m",
+    chromosome: point.chromosome,
+    position: point.position,
+    from_b: BitSet(),
+  })
+
+  scored = points.map(point => Scored { marker: point.number, lod: point.lod })
+  found = promising(markers, scored, min_lod, dip)
+  expect found.map(region => (Int(region.best.marker), region.from, region.to))
+    == region_model.regions(points, min_lod, dip)
+
+  for at, region in found {
+    peak = points[region.best.marker]
+    expect region.from <= peak.position <= region.to
+    for other in found[..at] {
+      if points[other.best.marker].chromosome != peak.chromosome { continue }
+      expect other.to <= region.from or region.to <= other.from
+    }
+  }
+}
+
+// Scores and settings are in halves, so that ties and falls of exactly the dip are common.
+test "on any map, the regions match the plain model and share at most an end" (seed: u64) {
+  var rng = random.new(seed)
+  points = List.filled_by(rng.between(1, 60), number => Point {
+    number,
+    chromosome: "{rng.below(3)}",
+    position: F64(rng.between(-5, 15)),
+    lod: if rng.chance(0.05) { F64.infinity() } else { F64(rng.below(20)) / 2.0 },
+  })
+
+  expect_model_regions(points, F64(rng.below(16)) / 2.0, F64(rng.between(3, 10)) / 2.0)
+}
+
+test "every short curve's regions match the plain model" {
+  levels = [0.0, 1.5, 2.0, 3.5, F64.infinity()]
+  for code in 0..levels.size.pow(6) {
+    points = List.filled_by(6, number => Point {
+      number,
+      chromosome: "1",
+      position: F64(number),
+      lod: levels[code / levels.size.pow(number) % levels.size],
+    })
+
+    expect_model_regions(points, 2.0, 1.5)
   }
 }
