@@ -22,3 +22,16 @@ test "a peak that just reaches min_lod has a region, and one that doesn't makes 
   expect regions_of([9.0, 0.0, 8.0, 0.0], min_lod: 8.5) == [(0, 0, 3)]
   expect regions_of([9.0, 0.0, 8.0, 0.0], min_lod: 9.5) == []
 }
+
+// Searching outward from each position would take billions of steps on these.
+test "the longest chromosome is quick, whatever shape its scores have" {
+  size = 100_000
+  expect regions_of(List.filled(size, 9.0)) == [(0, 0, size - 1)]
+
+  slope = List.filled_by(size, at => 9.0 + F64(at) / 1e6)
+  expect regions_of(slope) == [(size - 1, 0, size - 1)]
+  expect regions_of(slope.reversed()) == [(0, 0, size - 1)]
+
+  teeth = List.filled_by(size, at => if at % 2 == 0 { slope[at] } else { 0.0 })
+  expect regions_of(each(teeth, teeth.reversed())).size == size / 2
+}

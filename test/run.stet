@@ -23,6 +23,7 @@ fn main() {
 
   try_largest(port, 500, 100_000)
   try_largest(port, 5_000, 10_000)
+  try_most_peaks(port)
 
   seeded = "{close_case} budget=500000\n"
   alone = reply_to(open_call(port, seeded))
@@ -62,6 +63,29 @@ fn try_largest(port: net.Port, plants: Size, markers: Size) {
 
   refusal = reply_to(open_call(port, "{study}marker extra 1 0 {letters[..plants]}\n"))
   expect_text(refusal, "has at most {markers} markers")
+}
+
+// Strong and weak markers alternate along one chromosome, so that every other position is a peak.
+fn try_most_peaks(port: net.Port) {
+  var call = "plots{" n".repeat(20)}\n", expected = ""
+  for at in 0..100_000 {
+    parents = if at % 2 == 0 { "AAAAAAAAAABBBBBBBBBB" } else { "ABABABABABABABABABAB" }
+    call.add("marker m{at} 1 {10 * at} {parents}\n")
+    if at % 2 == 0 {
+      span = "from={max(10 * at - 10, 0)} to={10 * at + 10}"
+      expected.add("region marker=m{at} chromosome=1 position={10 * at} lod=11.180 {span}\n")
+    }
+  }
+
+  call.add("trait t 1 2 3 4 5 6 7 8 9 10 21 22 23 24 25 26 27 28 29 30\nscan seed=1\n")
+  start = Clock.monotonic()
+  reply = reply_to(open_call(port, call))
+  if Clock.monotonic() - start > 10s { panic("50,000 regions took too long") }
+  if reply.count("\nregion ") != 50_000 or not reply.contains(expected) {
+    panic("the 50,000 regions were wrong")
+  }
+
+  expect_text(reply, "\nverdict linked ")
 }
 
 fn open_call(port: net.Port, text: Str) -> net.Conn {
