@@ -21,6 +21,15 @@ pub fn prepare(request: Request, seed: u64) -> (Text, Scan) uses nothing {
   (replies.opening(request, survey, promising, seed), scan)
 }
 
+// Calls that differ only in their settings for regions, `dip` and `min_lod`, get the same scan.
+pub proof fn regions_dont_matter(a: Request, b: Request, seed: u64) {
+  require identical(a.study, b.study), identical(a.measured, b.measured)
+  require a.settings.rule == b.settings.rule
+  claim if prepare(a, seed) returns first and prepare(b, seed) returns second {
+    identical(first.1, second.1)
+  }
+}
+
 // The shuffles that a call is owed. Only claims use this.
 pub fn trial_for(request: Request, seed: u64) -> Trial uses nothing {
   claim if succeeds { result.is_of(request.plots(), seed) }

@@ -18,3 +18,15 @@ test "a trait's unit never changes its reply, though too large a one is refused"
     expect reply == if power >= -22 { usual } else { "refused" }
   }
 }
+
+test "dip changes nothing but the regions" (field: u64) {
+  plants = model.field(field)
+  if not model.is_testable(plants) { return }
+
+  (usual_opening, usual) = prepare(parse("{model.call_text(plants)}scan budget=50"), 1)
+  settings = "budget=50 dip={each("1.5", "1e308")}"
+  (opening, scan) = prepare(parse("{model.call_text(plants)}scan {settings}"), 1)
+  expect opening.cut_text("region ").0 == usual_opening.cut_text("region ").0
+  expect scan.after_turn().tally == usual.after_turn().tally
+  expect scan.after_turn().verdict() == usual.after_turn().verdict()
+}
