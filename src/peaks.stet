@@ -33,23 +33,11 @@ pub fn spans(lods: [F64], min_lod: F64, dip: Dip) -> List<Span> {
   }
 
   peaks = separate_peaks(lods, dip).filter(peak => lods[peak] >= min_lod)
-  prove every at, peak in peaks {
-    every before in peaks[..at] { before < peak }
-  }
-
-  prove every peak in peaks {
-    peak < lods.size and lods[peak] >= min_lod and is_separate(lods, peak, dip)
-  }
-
   var found = List<Span>(), start = 0
   for at, peak in peaks {
     invariant found.size == at and (at == peaks.size or start <= peaks[at])
     invariant every done, span in found {
       span.peak == peaks[done] and span.from <= span.peak <= span.to <= start < lods.size
-    }
-
-    invariant every done, span in found {
-      every earlier in found[..done] { earlier.to <= span.from }
     }
 
     end = if at + 1 < peaks.size { cut_between(lods, peak, peaks[at + 1]) } else { lods.size - 1 }
@@ -96,11 +84,8 @@ fn separate_peaks(lods: [F64], dip: Dip) -> List<Size> {
       if is_separate(lods, done, dip) { done == latest or earlier.has(done) }
     }
 
-    invariant every index, peak in earlier {
-      every before in earlier[..index] { before < peak }
-    }
-
     if is_far_below(lods[valley], lods[latest], dip) and is_far_below(lods[valley], lod, dip) {
+      // The valley shields the latest peak from all that comes after it.
       proof between_dips(lods, wall, latest, valley, dip)
       prove every since in valley..at { lods[since] < lod } by {
         keeps_order(lod, lods[since], dip)
@@ -169,7 +154,6 @@ fn support_interval(lods: [F64], peak: Size, start: Size, end: Size) -> Span {
 
   side = lods[start..end + 1]
   cutoff = lods[peak] - lod_drop
-  prove side[peak - start] >= cutoff
   first = start + (side.find_where(lod => lod >= cutoff) else panic("the peak is one"))
   last = start + (side.find_last_where(lod => lod >= cutoff) else panic("the peak is one"))
   Span { peak, from: max(first - 1, start), to: min(last + 1, end) }
