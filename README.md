@@ -81,6 +81,8 @@ Scores alone can't settle whether two peaks are two genes. Genes that are close 
 - **Seeds.** Those shuffles are made from the call that was read on that connection and from a seed, which is the caller's if there is one, and from nothing else. They have only one possible verdict and set of counts, however the work was split into turns. This doesn't promise that a call gets its turns.
 - **Verdicts.** A trait is linked only if the share of shuffles that beat or tied its peak is under `alpha`, hopeless only if it's over, and undecided only once the budget is spent. No scan goes past its budget.
 - **Stopping.** A trait is never linked or hopeless while that share is within 2.5 standard errors of `alpha`. It always is once the count is off by more than 7 standard errors plus 16 shuffles. At the default `alpha`, a link takes over 100 shuffles, a peak that no shuffle reaches is linked by 1,600, and one that all of them reach is hopeless by 30. The exact stopping point between those bounds is only tested.
+- **Peaks.** Given the scores of a chromosome's positions in map order, every separate peak that reaches `min_lod` gets exactly one span, and nothing else gets one. Each span contains its peak, and two share at most an end. Finding those scores, where exactly a span ends, and turning spans into `region` lines are only tested.
+- **Dip.** Once two calls have been read, if they differ only in `dip` or `min_lod`, one seed gives them the same shuffles and the same rule for stopping, and so the same counts and verdict.
 - **Workers.** No call reads from or writes to the network while it holds a worker.
 
 ## What's only tested
@@ -88,7 +90,9 @@ Scores alone can't settle whether two peaks are two genes. Genes that are close 
 - The scores, which markers are skipped, the peak, and each marker's limits, which are the sums at which it would tie or beat the peak. Scores and outcomes are compared with a plain model in exact fractions, in small fields and in ones of 200 to 400 plants and 200 to 300 markers on several chromosomes.
 - That a shuffle makes every arrangement equally likely, and that moving a trait's decimal point changes no reply.
 - The exact stopping point, which takes logarithms. It's compared with exact arithmetic for up to 2,000 shuffles, and with 50-digit answers at a few sizes up to the largest budget. The one chance in 1,000 and the range of p-values are tested too.
-- Regions, the rest of reading a call (including each plant's plot and parents, the settings other than `seed`, and which calls are refused), and writing the reply (including the seed that it reports).
-- Taking turns, that a caller who hangs up frees the workers, that one who doesn't read holds up nobody, a full server, time limits, shutting down, and the largest sizes.
+- Each position's best marker, the cuts, each region's ends, and the order of regions. They're compared with a plain model of the rules, on generated maps and on every curve of six positions with five levels of score.
+- That a published seed gives the counts that it gave before. The examples' counts are pinned.
+- The rest of reading a call (including each plant's plot and parents, the settings other than `seed`, and which calls are refused), and writing the reply (including the seed that it reports).
+- Taking turns, that a caller who hangs up frees the workers, that one who doesn't read holds up nobody, a full server, time limits, shutting down, and the largest sizes, including 50,000 peaks on one chromosome.
 
 Overflow and indexes are checked at run time, and so is that every scaled measurement fits in 15 digits. A failed check ends only its own call, and so does running out of memory. The connection is then reset, with no `error` line. The proofs are about calls that pass those checks.
