@@ -8,17 +8,24 @@ None.
 2. A plant that I didn't measure is left out, and never counted as zero. Every plant that I did measure is used, even if it measured zero.
 3. My verdict says exactly how many shuffles ran, and how many of them beat or tied the real peak.
 4. The same call with the same seed gives me the same counts, however busy the server is.
-5. Shuffling stops as soon as my trait is decided, and its turns go to the calls that are still uncertain.
+5. Shuffling stops as soon as my trait is decided, along with every region if I asked to have them judged, and its turns go to the calls that are still uncertain.
 6. I'm never told "linked" or "hopeless" unless the counts support it. If the budget runs out first, I'm told "undecided".
 7. Every separate peak that reaches `min_lod` gets exactly one region, which contains it. Two regions share at most an end.
-8. `dip` never changes my counts or my verdict, and a seed that I've published gives the counts that it gave before.
+8. `dip` and `judge` never change my `verdict` line, and a seed that I've published gives the counts that it gave before.
+9. A region is never linked while a stronger one isn't, nor hopeless while a weaker one isn't.
+10. With `judge=regions`, every region gets exactly one `judged` line, with exact counts that don't depend on which other regions there are, or on how busy the server is.
 
 ## Other rules
 - A shuffle that exactly equals the real peak is counted as `tied`, apart from those that `beat` it. Both count against a link.
 - A close case inherits a hopeless one's time on the processor, and never its budget.
 - A verdict counts the shuffles up to the deciding one. Any that were worked out past it and never read aren't counted.
 - A plant's parent at a marker is `A` or `B`, and never unknown or both.
-- Only a trait's highest peak gets a verdict. The other regions are leads.
+- With `judge=peak`, the default, only a trait's highest peak gets a verdict, and the other regions are leads.
+- With `judge=regions`, each region is judged on the trait's own shuffles, by the same stopping rule, and counts them up to its own deciding one. A shuffle beats a region if its highest score anywhere is above that of the region's marker, and ties if they're exactly equal.
+- Judging compares exact scores, so two regions whose LODs are the same float can get different counts. In rule 9, the stronger is the one with the higher exact score.
+- A `judged` line is sent at the end of the turn that decided it. They go by their `shuffles`, and then in the regions' order. The `verdict` line waits for the last region, so a call that an error ends has no summary or verdict, even if its trait was decided.
+- In `progress` and `summary`, `shuffles` is the most that the trait or any region has counted. `open` counts only regions, so it's 0 while the trait alone is open.
+- `effect` and `explained` are worked out exactly from the measurements as they're rounded below, and then rounded once, with halves away from zero.
 - A trait's measurements are rounded at the 15th digit of its largest one, and to at most 22 places, so one that's under about 1e-15 of the largest becomes zero without a word. The peak and the shuffles are compared exactly from there. A trait is refused if all its measurements are under 1e-15 in size and one has more than 22 places.
 - A LOD is n/2 × log10(variation within plots ÷ what the marker leaves of it), where n is the measured plants, less one for each of their plots after the first. A marker that leaves nothing has a LOD of `Infinity`.
 - If markers tie for the `peak` line, it names the one that was sent first.
