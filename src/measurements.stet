@@ -1,4 +1,5 @@
 // A trait's measurements, as whole numbers, grouped by plot.
+import big { Integer }
 import ./study { Plant, max_plants }
 
 pub const max_value = 999_999_999_999_999
@@ -56,6 +57,11 @@ pub fn to_values(readings: [Reading?]) -> List<Value?> {
 
   scale = decimal_scale(readings)
   readings.map(reading => reading.map(number => to_value(number, scale)))
+}
+
+// Returns what `to_values` multiplies each reading by.
+pub fn unit(readings: [Reading?]) -> Integer {
+  Integer.from_float(decimal_scale(readings)) else panic("the scale is a power of ten")
 }
 
 // Returns the power of ten that keeps 15 digits of the largest reading, or else `max_scale`. A

@@ -145,6 +145,27 @@ pub fn explained(plants: [Plant]) -> List<Fraction?> {
   })
 }
 
+// Returns each plot's mean of B plants less its mean of A plants, averaged with the weight
+// a * b / (a + b).
+pub fn effect(plants: [Plant], marker: Int) -> Fraction {
+  var total = ratio(0, 1), weights = ratio(0, 1)
+  for plot in by_plot(plants) {
+    a = plot.filter(plant => plant.parents[marker] == 0).filter_map(plant => plant.measurement)
+    b = plot.filter(plant => plant.parents[marker] == 1).filter_map(plant => plant.measurement)
+    if a.is_empty() or b.is_empty() { continue }
+
+    weight = ratio(a.size * b.size, a.size + b.size)
+    total = total.plus(ratio(b.sum(), b.size).plus(ratio(-a.sum(), a.size)).times(weight))
+    weights = weights.plus(weight)
+  }
+
+  total.over(weights)
+}
+
+fn ratio(top: Int, bottom: Int) -> Fraction {
+  Fraction { top: Integer.from_int(top), bottom: Integer.from_int(bottom) }
+}
+
 pub fn peak(plants: [Plant]) -> Fraction? {
   scores = explained(plants).filter_map(score => score)
   scores.first_where(score => scores.all(other => score.compare(other) >= 0))

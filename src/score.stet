@@ -11,8 +11,8 @@ import ./measurements { Plot }
 pub type Scorer {
   scale: Integer,
   groups: List<SameSize>,
-  variation: Integer,  // the sum of squares around the plots' means
-  freedom: Int,        // the plants, less one for each plot after the first
+  pub readonly variation: Integer,  // the sum of squares around the plots' means
+  freedom: Int,                     // the plants, less one for each plot after the first
 }
 
 // Plots of one size are added up together, which saves most of the work on big numbers.
@@ -20,9 +20,10 @@ type SameSize { plots: List<Plot>, scale_over_size: Integer }
 
 // The variation that a marker explains is gap² / balance.
 pub type Score {
-  expected: Integer,  // what the B plants add up to, on average over all shuffles
-  gap: Integer,       // how far from that they really are
-  balance: Integer,   // the sum of squares of the marker itself within plots, which is positive
+  expected: Integer,          // what the B plants add up to, on average over all shuffles
+  pub readonly gap: Integer,  // how far from that they really are
+  // the sum of squares of the marker itself within plots, which is positive
+  pub readonly balance: Integer,
 }
 
 pub fn Scorer.new(plots: [Plot]) -> Scorer {

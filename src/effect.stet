@@ -1,0 +1,21 @@
+// Says what a marker does to the trait.
+import big { Integer }
+import ./fraction { Fraction }
+import ./score { Score, Scorer }
+
+pub data Effect {
+  difference: Fraction,  // how much more a B plant measures than an A plant, in the trait's unit
+  explained: Fraction,   // the percentage of the variation within plots
+}
+
+// `unit` is the value that a measurement of 1 became.
+pub fn Effect.new(scorer: Scorer, score: Score, unit: Integer) -> Effect {
+  // A plot adds its weight to the balance, and its weighted difference of means to the gap.
+  Effect {
+    difference: Fraction { top: score.gap, bottom: score.balance.mul(unit) },
+    explained: Fraction {
+      top: score.gap.pow(2).mul_int(100),
+      bottom: scorer.variation.mul(score.balance),
+    },
+  }
+}
