@@ -87,6 +87,25 @@ test "the whole-number shortcuts give the formula's answer at any size" (
   }
 }
 
+// A panel relies on this, since it asks only about the strongest and the weakest open scores.
+test "as hits grow, a verdict goes from linked to undecided to hopeless, and never back" (
+  alpha: Alpha,
+  shuffles: Budget,
+) {
+  rule = Rule { alpha, budget: shuffles }
+  order: List<Verdict?> = [:linked, :undecided, :hopeless]
+
+  // Further out than this, the verdict is proved.
+  middle = shuffles * alpha.units / certain.units
+  reach = 4 * shuffles.isqrt() + 20
+  var stage = 0
+  for beat in max(middle - reach, 0)..=min(middle + reach, shuffles) {
+    next = order.find(rule.verdict(Tally { shuffles, beat })) else panic("the budget is spent")
+    expect next >= stage
+    stage = next
+  }
+}
+
 // This adds up the chance of every path of counts, for the worst case: a p-value of exactly alpha.
 test "the chance of a wrong verdict is under one in a thousand" {
   rule = Rule { alpha: 0.2, budget: 400 }
