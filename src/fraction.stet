@@ -3,6 +3,10 @@ import big { Integer }
 
 pub data Fraction { top: Integer, bottom: Integer }  // The bottom is positive.
 
+pub fn Fraction.compare(self, other: Fraction) -> Int {
+  @top.mul(other.bottom).compare(other.top.mul(@bottom))
+}
+
 pub fn Fraction.to_fixed(self, places: Size) -> Text { with_point(@rounded(places), places) }
 
 // Writes at most this many significant digits, with no exponent and no zeros ending the decimals.

@@ -46,6 +46,19 @@ pub fn field(seed: u64) -> List<Plant> {
   plants
 }
 
+// Makes a small field whose measurements differ only in their last digits, apart from their signs.
+// So many scores differ by less than a float can show.
+pub fn lopsided_field(seed: u64) -> List<Plant> {
+  var rng = random.new(seed)
+  markers = rng.between(2, 12)
+  plots = rng.between(1, 2)
+  List.filled_by(rng.between(6, 30), _ => Plant {
+    plot: rng.below(plots),
+    parents: List.filled_by(markers, _ => rng.below(2)),
+    measurement: (2 * rng.below(2) - 1) * (999_999_999_999_999 - rng.below(2)),
+  })
+}
+
 pub type Trait =
   | depth    // all different, and deeper in some plots than in others
   | wilting  // a score from 0 to 4

@@ -9,7 +9,7 @@ import ./measurements { Plot }
 // A plot's mean is a fraction of its size. So each Integer in a Scorer or a Score is multiplied by
 // `scale`, which every plot's size divides.
 pub type Scorer {
-  scale: Integer,
+  pub readonly scale: Integer,
   groups: List<SameSize>,
   pub readonly variation: Integer,  // the sum of squares around the plots' means
   freedom: Int,                     // the plants, less one for each plot after the first
@@ -20,8 +20,9 @@ type SameSize { plots: List<Plot>, scale_over_size: Integer }
 
 // The variation that a marker explains is gap² / balance.
 pub type Score {
-  expected: Integer,          // what the B plants add up to, on average over all shuffles
-  pub readonly gap: Integer,  // how far from that they really are
+  pub readonly sum: Int,           // what the B plants add up to
+  pub readonly expected: Integer,  // that sum, on average over all shuffles
+  pub readonly gap: Integer,       // how far from that they really are
   // the sum of squares of the marker itself within plots, which is positive
   pub readonly balance: Integer,
 }
@@ -77,7 +78,7 @@ pub fn Scorer.score(self, from_b: BitSet) -> Score? {
 
   if balance.is_zero() { return none }
   gap = @scale.mul_int(sum_b).sub(expected)
-  Score { expected, gap, balance }
+  Score { sum: sum_b, expected, gap, balance }
 }
 
 pub fn Score.beats(self, other: Score) -> Bool {

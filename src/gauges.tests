@@ -1,0 +1,43 @@
+import random
+import ./model
+import ./samples { parse }
+import ./survey { Survey }
+
+fn gauges_of(call: Str) -> Gauges {
+  request = parse("{call}\nscan")
+  scorer = Scorer(request.plots())
+  Gauges(scorer, request.study.markers, Survey(request.study.markers, scorer).scored)
+}
+
+fn expect_model_order(plants: [model.Plant]) {
+  if not model.is_testable(plants) { return }
+
+  gauges = gauges_of(model.call_text(plants))
+  heights = gauges.each.map(gauge => gauge.real_height())
+  scores = model.explained(plants).filter_map(score => score)
+  for i, a in heights {
+    for j, b in heights {
+      expect gauges.compare(a, b).sign() == scores[i].compare(scores[j]).sign()
+    }
+  }
+}
+
+test "scores compare as the plain model's do" (seed: u64) { expect_model_order(model.field(seed)) }
+
+test "scores that floats can't tell apart compare as the plain model's do" (seed: u64) {
+  expect_model_order(model.lopsided_field(seed))
+}
+
+test "an estimate is as close as the slack allows for" (seed: u64, kind: model.Trait) {
+  set_time_limit(120s)
+  var rng = random.new(seed)
+  gauges = gauges_of(model.call_text(model.real_field(seed, kind)))
+  for gauge in gauges.each {
+    for sum in [gauge.real_sum, gauge.center, gauge.center + 1, gauge.center - rng.below(1 << 60)] {
+      height = gauge.height(sum)
+      exact = gauges.exact(height.point)
+      square = exact.top.divide_to_float(exact.bottom.mul(gauges.scale)) else panic("it fits")
+      expect (height.estimate - square.sqrt()).abs() <= slack / 4.0 * height.estimate
+    }
+  }
+}
