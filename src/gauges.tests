@@ -1,13 +1,6 @@
 import random
 import ./model
-import ./samples { parse }
-import ./survey { Survey }
-
-fn gauges_of(call: Str) -> Gauges {
-  request = parse("{call}\nscan")
-  scorer = Scorer(request.plots())
-  Gauges(scorer, request.study.markers, Survey(request.study.markers, scorer).scored)
-}
+import ./samples { gauges_of }
 
 fn expect_model_order(plants: [model.Plant]) {
   if not model.is_testable(plants) { return }

@@ -199,11 +199,16 @@ fn shuffled(plants: [Plant], seed: u64, number: Int) -> List<Plant> {
   dealt
 }
 
+// Returns the highest score of the shuffle with this number.
+pub fn highest(plants: [Plant], seed: u64, number: Int) -> Fraction {
+  peak(shuffled(plants, seed, number)) else panic("it's testable")
+}
+
 // Returns how the shuffles with the numbers in `from..to` compare with the real peak.
 pub fn outcomes(plants: [Plant], seed: u64, from: Int, to: Int) -> List<Text> {
   real = peak(plants) else panic("it's testable")
   List.filled_by(to - from, at => {
-    lucky = peak(shuffled(plants, seed, from + at)) else panic("it's testable")
+    lucky = highest(plants, seed, from + at)
     if lucky.compare(real) > 0 {
       "beat"
     } else if lucky.compare(real) == 0 {

@@ -1,4 +1,5 @@
 // Calls and helpers that several modules' tests share.
+import ./gauges { Gauges }
 import ./request { Reader, Request }
 import ./score { Scorer }
 import ./survey { Survey }
@@ -17,4 +18,10 @@ pub fn trial_of(call: Str, seed: u64) -> Trial {
   request = parse("{call}\nscan")
   plots = request.plots()
   Trial(request.study, plots, Survey(request.study.markers, Scorer(plots)), seed)
+}
+
+pub fn gauges_of(call: Str) -> Gauges {
+  request = parse("{call}\nscan")
+  scorer = Scorer(request.plots())
+  Gauges(scorer, request.study.markers, Survey(request.study.markers, scorer).scored)
 }

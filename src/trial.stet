@@ -99,10 +99,23 @@ pub fn Trial.run_batch(self, batch: Int) -> [Outcome; batch_size] {
     result[lane] == plain_outcome(@steps, deal(@plots, @plant_count, @seed, batch), lane)
   }
 
-  compare_with_peak(@steps, deal(@plots, @plant_count, @seed, batch))
+  @watch_batch(batch, (_, _) => {})
 }
 
-simd fn compare_with_peak(steps: [Step], rows: [Lanes]) -> [Outcome; batch_size] {
+// Does the same, and shows `watch` each scored marker's sums, with its index among those markers.
+pub fn Trial.watch_batch(self, batch: Int, watch: fn(Size, Lanes)) -> [Outcome; batch_size] {
+  claim every lane in 0..batch_size {
+    result[lane] == plain_outcome(@steps, deal(@plots, @plant_count, @seed, batch), lane)
+  }
+
+  compare_with_peak(@steps, deal(@plots, @plant_count, @seed, batch), watch)
+}
+
+simd fn compare_with_peak(
+  steps: [Step],
+  rows: [Lanes],
+  watch: fn(Size, Lanes),
+) -> [Outcome; batch_size] {
   proved require is_chain(steps)
   claim every lane in 0..batch_size { result[lane] == plain_outcome(steps, rows, lane) }
 
@@ -128,6 +141,7 @@ simd fn compare_with_peak(steps: [Step], rows: [Lanes]) -> [Outcome; batch_size]
 
     mark_outside(step.limits.below, sums, edit reached)
     mark_outside(step.limits.below_or_tied, sums, edit passed)
+    watch(at, sums)
   }
 
   var outcomes = [Outcome.below; batch_size]

@@ -1,0 +1,70 @@
+// The regions' different scores, in order, and where each shuffle's highest score lands among them.
+import hint
+import ./gauges { Gauge, Gauges, Height, Point }
+import ./panel { Place, place_on }
+import ./rows { Lanes, batch_size }
+
+pub type Ladder { gauges: Gauges, rungs: List<Height> }
+
+// `chosen` says which of the scored markers have their real scores on the ladder.
+pub fn Ladder.new(take gauges: Gauges, chosen: [Size]) -> Ladder {
+  var heights = chosen.map(at => gauges.each[at].real_height()), rungs = List<Height>()
+  heights.sort_with((a, b) => gauges.compare(a, b) < 0)
+  for height in heights {
+    if rungs.last() is some(last) and gauges.compare(last, height) == 0 { continue }
+    rungs.push(height)
+  }
+
+  Ladder { gauges, rungs }
+}
+
+pub fn Ladder.rung_count(self) -> Size { @rungs.size }
+
+// Returns the rung of a marker that was chosen.
+pub fn Ladder.rung_of(self, at: Size) -> Size { @place(@gauges.each[at].real_height()) / 2 }
+
+fn Ladder.place(self, height: Height) -> Place {
+  rung = @rungs.partition_point(lower => @gauges.compare(lower, height) < 0)
+  is_on = rung < @rungs.size and @gauges.compare(@rungs[rung], height) == 0
+  place_on(rung) - Int(not is_on)
+}
+
+// How high each shuffle of a batch has got, among the rungs that are still open. One that's under
+// them all is placed just under them, and one that's over them all may be placed anywhere over.
+pub type Climb {
+  ladder: read Ladder,
+  high: Size,
+  pub readonly places: [Place; batch_size],
+  bars: [F64; batch_size],           // An estimate under this can't raise the shuffle's place.
+  known: Map<Point, Place> = Map(),  // A tie takes big numbers to settle, and may come up often.
+}
+
+// The rungs in `low..high` are open.
+pub fn Climb.new(ladder: Ladder, low: Size, high: Size) -> Climb {
+  start = place_on(low) - 1
+  Climb { ladder, high, places: [start; batch_size], bars: [ladder.bar(start, high); batch_size] }
+}
+
+fn Ladder.bar(self, place: Place, high: Size) -> F64 {
+  if place / 2 < high { @rungs[place / 2].bar() } else { F64.infinity() }
+}
+
+// Takes in a scored marker's sum in each shuffle.
+pub inline fn Climb.see(edit self, at: Size, sums: Lanes) {
+  gauge = @ladder.gauges.each[at]
+  var rising = 0
+  for lane in 0..batch_size { rising |= Int(gauge.estimate(sums[lane]) >= @bars[lane]) }
+  if rising != 0 { @rise(gauge, sums) }
+}
+
+fn Climb.rise(edit self, gauge: Gauge, sums: Lanes) {
+  hint.no_inline()
+  for lane, sum in sums {
+    if gauge.estimate(sum) < @bars[lane] { continue }
+
+    height = gauge.height(sum)
+    place = @known.get_or_insert_by(height.point, () => @ladder.place(height))
+    @places[lane] = max(@places[lane], place)
+    @bars[lane] = @ladder.bar(@places[lane], @high)
+  }
+}
