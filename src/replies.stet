@@ -1,4 +1,6 @@
 // The lines that the server sends. README.md describes them.
+import ./effect { Effect }
+import ./panel { Ruling }
 import ./regions { Region }
 import ./request { Request }
 import ./study { Marker }
@@ -38,8 +40,33 @@ fn started(request: Request, survey: Survey, seed: u64) -> Text {
 pub fn progress(tally: Tally) -> Text { "progress {counts(tally)}\n" }
 
 pub fn closing(verdict: Verdict, tally: Tally) -> Text {
-  (low, high) = tally.p_range()
-  "verdict {verdict.name} {counts(tally)} p_low={short(low)} p_high={short(high)}\n"
+  "verdict {verdict.name} {evidence(tally)}\n"
+}
+
+// Returns what a `judged` line says of a region's marker.
+pub fn description(markers: [Marker], best: Scored, effect: Effect) -> Text {
+  size = "effect={effect.difference.to_significant(6)} explained={effect.explained.to_fixed(1)}"
+  "{marker_fields(markers, best)} {size}"
+}
+
+// Returns a line for each region, given its description.
+pub fn judged(regions: [(Str, Ruling)]) -> Text {
+  // A range of p-values takes a search, and thousands of regions may have the same counts.
+  var text = "", written = Map<Tally, Text>()
+  for (described, ruling) in regions {
+    ending = written.get_or_insert_by(ruling.tally, () => evidence(ruling.tally))
+    text.add("judged {ruling.verdict.name} {described} {ending}\n")
+  }
+
+  text
+}
+
+pub fn open_regions(shuffles: Int, open: Int) -> Text {
+  "progress shuffles={shuffles} open={open}\n"
+}
+
+pub fn summary(shuffles: Int, linked: Int, hopeless: Int, undecided: Int) -> Text {
+  "summary shuffles={shuffles} linked={linked} hopeless={hopeless} undecided={undecided}\n"
 }
 
 pub fn error(code: Str, reason: Str) -> Text { line(["error", code, reason]) }
@@ -48,6 +75,11 @@ fn marker_fields(markers: [Marker], scored: Scored) -> Text {
   marker = markers[scored.marker]
   place = "chromosome={marker.chromosome} position={marker.position}"
   "marker={marker.name} {place} lod={scored.lod.to_fixed(3)}"
+}
+
+fn evidence(tally: Tally) -> Text {
+  (low, high) = tally.p_range()
+  "{counts(tally)} p_low={short(low)} p_high={short(high)}"
 }
 
 fn counts(tally: Tally) -> Text {

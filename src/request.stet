@@ -11,7 +11,16 @@ pub data Request { study: Study, measured: Trait, settings: Settings }
 
 pub data Trait { name: Text, readings: List<Reading?> }
 
-pub data Settings { seed: u64? = none, rule: Rule = Rule {}, min_lod: F64 = 2.0, dip: Dip = 4.0 }
+// Whether only the highest peak gets a verdict, or every region too.
+pub type Judge = peak | regions
+
+pub data Settings {
+  seed: u64? = none,
+  rule: Rule = Rule {},
+  min_lod: F64 = 2.0,
+  dip: Dip = 4.0,
+  judge: Judge = :peak,
+}
 
 // Returns the measured plants, grouped by plot.
 pub fn Request.plots(self) -> List<Plot> {
@@ -146,7 +155,11 @@ fn parse_settings(words: [Str]) -> Settings {
         else fail Invalid { reason: "min_lod has to be a number" }
       "dip" => settings.dip = parse_dip(value)
         else fail Invalid { reason: "dip has to be a finite number, at least 1.5" }
-      else => fail Invalid { reason: "the settings are seed, alpha, budget, min_lod and dip" }
+      "judge" => settings.judge = Judge.from_name(value)
+        else fail Invalid { reason: "judge has to be peak or regions" }
+      else => fail Invalid {
+        reason: "the settings are seed, alpha, budget, min_lod, dip and judge",
+      }
     }
 
     if not given.add(name) { fail Invalid { reason: "{name} is set twice" } }

@@ -19,6 +19,12 @@ test "dip is 4 unless it's set, and sets nothing else" {
     == Settings { seed: 1, rule: Rule { budget: 9 }, dip: 1e308 }
 }
 
+test "judge is peak unless it's set, and sets nothing else" {
+  expect parse_settings([]).judge == :peak
+  expect parse_settings(["judge=peak"]) == Settings {}
+  expect parse_settings(["seed=1", "judge=regions"]) == Settings { seed: 1, judge: :regions }
+}
+
 fn refusal(call: Str) -> Text {
   _ = parse(call) catch invalid { return invalid.reason }
   "accepted"
@@ -57,7 +63,7 @@ test "a bad trait is refused with the reason" {
 
 test "a bad setting is refused with the reason" {
   expect refusal("scan fast") == "expected SETTING=VALUE"
-  expect refusal("scan lod=3") == "the settings are seed, alpha, budget, min_lod and dip"
+  expect refusal("scan lod=3") == "the settings are seed, alpha, budget, min_lod, dip and judge"
   expect refusal("scan min_lod={each("", "NaN")}") == "min_lod has to be a number"
   expect refusal("scan seed={each("-1", "1.5", "18446744073709551616")}")
     == "seed has to be a whole number from 0 to 2^64 - 1"

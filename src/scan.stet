@@ -1,5 +1,5 @@
 // A trait's shuffling, which goes on a turn at a time until there's a verdict.
-import ./rows { batch_size }
+import ./rows { Lanes, batch_size }
 import ./trial { Outcome, Trial }
 import ./verdict { Rule, Tally, Verdict }
 
@@ -25,6 +25,8 @@ pub spec fn Scan.is_of(self, trial: Trial, rule: Rule) -> Bool {
 
 pub fn Scan.verdict(self) -> Verdict? { @rule.verdict(@tally) }
 
+pub fn Scan.batches_per_turn(self) -> Int { max(turn_cost / @trial.batch_cost, 1) }
+
 pub fn Scan.after_turn(self) -> Scan {
   claim identical(result.trial, @trial) and result.rule == @rule
   claim if @verdict() is none {
@@ -34,21 +36,23 @@ pub fn Scan.after_turn(self) -> Scan {
   }
 
   var scan = self
-  for _ in 0..max(turn_cost / @trial.batch_cost, 1) {
+  for _ in 0..@batches_per_turn() {
     if scan.verdict() is not none { break }
-    scan.run_batch()
+    scan.run_batch(scan.tally.shuffles / batch_size, (_, _) => {})
   }
 
   scan
 }
 
-// Runs the next batch of shuffles, and counts them up to the one that settles the verdict.
-fn Scan.run_batch(edit self) {
+// Runs a batch of shuffles, and shows `watch` each scored marker's sums. If that's the batch that
+// the trait needs next, this counts its shuffles up to the one that settles the verdict.
+pub fn Scan.run_batch(edit self, batch: Int, watch: fn(Size, Lanes)) {
   claim identical(@trial, old @trial) and @rule == old @rule
-  claim if (old self).verdict() is none { @tally.shuffles > old @tally.shuffles }
+  claim if (old self).verdict() is none and batch == old @tally.shuffles / batch_size {
+    @tally.shuffles > old @tally.shuffles
+  }
 
-  batch = @tally.shuffles / batch_size
-  outcomes = @trial.run_batch(batch)
+  outcomes = @trial.watch_batch(batch, watch)
   while @tally.shuffles / batch_size == batch and @verdict() is none {
     outcome = outcomes[@tally.shuffles % batch_size]
     @tally = Tally {

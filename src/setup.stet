@@ -1,4 +1,5 @@
 // Works out all that comes before a call's first shuffle.
+import ./judging { Judging }
 import ./regions
 import ./replies
 import ./request { Request }
@@ -7,21 +8,29 @@ import ./score { Scorer }
 import ./survey { Survey }
 import ./trial { Trial }
 
-// Returns the reply's opening lines, and the scan that's to follow them.
-pub fn prepare(request: Request, seed: u64) -> (Text, Scan) uses nothing {
+// Returns the reply's opening lines, the scan that's to follow them, and the regions if they're to
+// be judged too.
+pub fn prepare(request: Request, seed: u64) -> (Text, Scan, Judging?) uses nothing {
   claim if succeeds {
     result.1.is_of(trial_for(request, seed), request.settings.rule)
   }
 
   Request { study, settings, .. } = request
   plots = request.plots()
-  survey = Survey(study.markers, Scorer(plots))
+  scorer = Scorer(plots)
+  survey = Survey(study.markers, scorer)
   promising = regions.promising(study.markers, survey.scored, settings.min_lod, settings.dip)
   scan = Scan(Trial(study, plots, survey, seed), settings.rule)
-  (replies.opening(request, survey, promising, seed), scan)
+  judging: Judging? = match settings.judge {
+    :peak => none
+    :regions => Judging(request, scorer, survey.scored, promising)
+  }
+
+  (replies.opening(request, survey, promising, seed), scan, judging)
 }
 
-// Calls that differ only in their settings for regions, `dip` and `min_lod`, get the same scan.
+// Calls that differ only in their settings for regions, `dip`, `min_lod` and `judge`, get the same
+// scan.
 pub proof fn regions_dont_matter(a: Request, b: Request, seed: u64) {
   require identical(a.study, b.study), identical(a.measured, b.measured)
   require a.settings.rule == b.settings.rule

@@ -4,6 +4,7 @@ import net
 import tasks
 import server/listener { Connection }
 import server/slots
+import ./judging { Judging }
 import ./replies
 import ./request { Reader, Request }
 import ./scan { Scan }
@@ -25,13 +26,13 @@ pub const options: listener.Options = listener.Options {
 }
 
 pub fn handle_connection(edit connection: Connection, workers: Workers) {
-  claim before run_to_verdict(_, _, scan) { is_callers_own(scan) }
+  claim before run_to_verdict(_, _, scan, _) { is_callers_own(scan) }
   claim run_to_verdict.calls.size <= 1
   claim never uses replies.closing except [run_to_verdict]
   claim never uses slots.Slots except [run_on_worker]
 
-  scan = open_call(edit connection, workers) else return
-  run_to_verdict(edit connection, workers, scan)
+  (scan, judging) = open_call(edit connection, workers) else return
+  run_to_verdict(edit connection, workers, scan, judging)
 }
 
 // The scan was made from the call that this connection sent, with its seed if it gave one.
@@ -46,12 +47,12 @@ spec fn is_callers_own(scan: Scan) -> Bool {
 }
 
 // Reads a call and sends its scores. Returns none if the call was refused.
-fn open_call(edit connection: Connection, workers: Workers) -> Scan? {
-  claim if succeeds and result is some(opened) { is_callers_own(opened) }
+fn open_call(edit connection: Connection, workers: Workers) -> (Scan, Judging?)? {
+  claim if succeeds and result is some(opened) { is_callers_own(opened.0) }
 
   request = try read_request(edit connection)
   seed = request.settings.seed else u64(Random.below(fresh_seeds))
-  (opening, scan) = take_turn(
+  (opening, scan, judging) = take_turn(
     edit connection,
     workers,
     () => prepare(request, seed),
@@ -61,10 +62,10 @@ fn open_call(edit connection: Connection, workers: Workers) -> Scan? {
   }
 
   connection.send(opening)
-  scan
+  (scan, judging)
 }
 
-fn run_to_verdict(edit connection: Connection, workers: Workers, start: Scan) {
+fn run_to_verdict(edit connection: Connection, workers: Workers, start: Scan, judging: Judging?) {
   // The verdict and its counts follow from the scan alone, however long each turn had to wait.
   claim before replies.closing(verdict, tally) { start.ends_with(verdict, tally) }
   claim if succeeds {
@@ -73,16 +74,47 @@ fn run_to_verdict(edit connection: Connection, workers: Workers, start: Scan) {
     }
   }
 
+  scan = if judging is some(regions) {
+    judge_regions(edit connection, workers, start, regions)
+  } else {
+    judge_peak(edit connection, workers, start)
+  }
+
+  verdict = scan.verdict() else panic("the turns go on until there's a verdict")
+  connection.send(replies.closing(verdict, scan.tally))
+}
+
+// Takes turns until the trait is decided.
+fn judge_peak(edit connection: Connection, workers: Workers, start: Scan) -> Scan {
+  claim if succeeds { result.continues(start) and result.verdict() is not none }
+
   var scan = start
   loop {
     invariant scan.continues(start)
 
     scan = take_turn(edit connection, workers, () => scan.after_turn())
-    if scan.verdict() is some(verdict) {
-      return connection.send(replies.closing(verdict, scan.tally))
-    }
-
+    if scan.verdict() is not none { return scan }
     connection.send(replies.progress(scan.tally))
+  }
+}
+
+// Takes turns until the trait and every region are decided.
+fn judge_regions(
+  edit connection: Connection,
+  workers: Workers,
+  start: Scan,
+  regions: Judging,
+) -> Scan {
+  claim if succeeds { result.continues(start) and result.verdict() is not none }
+
+  var scan = start, judging = regions
+  loop {
+    invariant scan.continues(start)
+
+    turn = take_turn(edit connection, workers, () => judging.take_turn(scan))
+    connection.send(turn.lines)
+    (scan, judging) = (turn.scan, turn.judging)
+    if judging.is_finished(scan) { return scan }
   }
 }
 
