@@ -5,7 +5,7 @@
 import big { Integer }
 import ./fraction { Fraction }
 import ./score { Scorer }
-import ./study { Marker }
+import ./study { Study }
 import ./survey { Scored }
 
 // An estimate is off by under 7e-16 of itself, so this leaves room to spare for two of them.
@@ -17,7 +17,14 @@ const slack = 4e-15
 type Curve { remainder: Integer, balance: Integer }
 
 // One marker's curve, with what it takes to estimate its score.
-pub type Gauge { curve: Size, center: Int, remainder: F64, weight: F64, real_sum: Int }
+pub type Gauge {
+  curve: Size,
+  center: Int,
+  remainder: F64,
+  weight: F64,
+  real_sum: Int,
+  pub readonly is_repeat: Bool,  // An earlier marker splits the plants alike, so it always ties.
+}
 
 // A score, exactly, and an estimate of its square root.
 pub type Height { pub readonly point: Point, estimate: F64 }
@@ -26,11 +33,13 @@ pub data Point { curve: Size, offset: Int }
 // There's a gauge for each scored marker, in the survey's order.
 pub type Gauges { scale: Integer, curves: List<Curve>, pub readonly each: List<Gauge> }
 
-pub fn Gauges.new(scorer: Scorer, markers: [Marker], scored: [Scored]) -> Gauges {
+pub fn Gauges.new(scorer: Scorer, study: Study, scored: [Scored]) -> Gauges {
   scale = scorer.scale
-  var curves = Map<Curve, Size>()
+  var curves = Map<Curve, Size>(), splits = Set<List<u64>>()
   each = scored.map(entry => {
-    score = scorer.score(markers[entry.marker].from_b) else panic("the survey scored this marker")
+    from_b = study.markers[entry.marker].from_b
+    score = scorer.score(from_b) else panic("the survey scored this marker")
+    apart_from_first = if from_b.has(0) { from_b.complement(study.plant_count()) } else { from_b }
 
     // The nearest whole number leaves at most a half, so no estimate loses digits by subtracting.
     center = score.expected.div_rounded(scale, :half_even) else panic("the scale is positive")
@@ -41,6 +50,7 @@ pub fn Gauges.new(scorer: Scorer, markers: [Marker], scored: [Scored]) -> Gauges
       remainder: curve.remainder.divide_to_float(scale) else panic("it's at most a half"),
       weight: (scale.divide_to_float(curve.balance) else panic("it's at most 2")).sqrt(),
       real_sum: score.sum,
+      is_repeat: not splits.add(apart_from_first.key()),
     }
   })
 

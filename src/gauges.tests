@@ -34,3 +34,9 @@ test "an estimate is as close as the slack allows for" (seed: u64, kind: model.T
     }
   }
 }
+
+test "a marker is a repeat if it's an earlier one, or that one with its parents swapped" {
+  markers = "marker a 1 0 AABB\nmarker b 1 1 ABAB\nmarker c 1 2 BBAA\nmarker d 2 0 ABAB"
+  gauges = gauges_of("plots n n n n\n{markers}\nmarker e 2 1 BBBA\ntrait t 1 2 5 6")
+  expect gauges.each.map(gauge => gauge.is_repeat) == [false, false, true, true, false]
+}

@@ -26,7 +26,7 @@ pub fn Judging.new(
 ) -> Judging {
   markers = request.study.markers
   chosen = regions.map(region => Size(scored.partition_point(it => it.marker < region.best.marker)))
-  ladder = Ladder(Gauges(scorer, markers, scored), chosen)
+  ladder = Ladder(Gauges(scorer, request.study, scored), chosen)
   unit = measurements.unit(request.measured.readings)
   entries = chosen.map(at => {
     score = scorer.score(markers[scored[at].marker].from_b) else panic("the survey scored it")
@@ -48,7 +48,8 @@ pub fn Judging.take_turn(self, start: Scan) -> Turn {
     judging.run_batch(edit scan)
   }
 
-  lines = replies.judged(judging.judged_since(self)) + judging.standing(scan)
+  var lines = replies.judged(judging.judged_since(self))
+  lines += judging.standing(scan)
   Turn { scan, judging, lines }
 }
 

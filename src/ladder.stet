@@ -1,6 +1,7 @@
 // The regions' different scores, in order, and where each shuffle's highest score lands among them.
 import hint
-import ./gauges { Gauge, Gauges, Height, Point }
+import masks
+import ./gauges { Gauges, Height, Point }
 import ./panel { Place, place_on }
 import ./rows { Lanes, batch_size }
 
@@ -52,19 +53,21 @@ fn Ladder.bar(self, place: Place, high: Size) -> F64 {
 // Takes in a scored marker's sum in each shuffle.
 pub inline fn Climb.see(edit self, at: Size, sums: Lanes) {
   gauge = @ladder.gauges.each[at]
-  var rising = 0
-  for lane in 0..batch_size { rising |= Int(gauge.estimate(sums[lane]) >= @bars[lane]) }
-  if rising != 0 { @rise(gauge, sums) }
+  if gauge.is_repeat { return }
+
+  var rising = u64(masks.bitmask_x16(lane => gauge.estimate(sums[lane]) >= @bars[lane]))
+  while rising != 0 {
+    hint.cold_path()
+    lane = masks.first_set_bit(rising)
+    @rise(lane, gauge.height(sums[lane]))
+    rising = masks.clear_first_set_bit(rising)
+  }
 }
 
-fn Climb.rise(edit self, gauge: Gauge, sums: Lanes) {
-  hint.no_inline()
-  for lane, sum in sums {
-    if gauge.estimate(sum) < @bars[lane] { continue }
-
-    height = gauge.height(sum)
-    place = @known.get_or_insert_by(height.point, () => @ladder.place(height))
-    @places[lane] = max(@places[lane], place)
-    @bars[lane] = @ladder.bar(@places[lane], @high)
+fn Climb.rise(edit self, lane: Size, height: Height) {
+  place = @known.get_or_insert_by(height.point, () => @ladder.place(height))
+  if place > @places[lane] {
+    @places[lane] = place
+    @bars[lane] = @ladder.bar(place, @high)
   }
 }

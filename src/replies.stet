@@ -46,7 +46,9 @@ pub fn closing(verdict: Verdict, tally: Tally) -> Text {
 // Returns what a `judged` line says of a region's marker.
 pub fn description(markers: [Marker], best: Scored, effect: Effect) -> Text {
   size = "effect={effect.difference.to_significant(6)} explained={effect.explained.to_fixed(1)}"
-  "{marker_fields(markers, best)} {size}"
+  var text = "{marker_fields(markers, best)} {size}"
+  text.shrink_to_fit()  // A call may keep 100,000 of these.
+  text
 }
 
 // Returns a line for each region, given its description.

@@ -23,5 +23,5 @@ pub fn trial_of(call: Str, seed: u64) -> Trial {
 pub fn gauges_of(call: Str) -> Gauges {
   request = parse("{call}\nscan")
   scorer = Scorer(request.plots())
-  Gauges(scorer, request.study.markers, Survey(request.study.markers, scorer).scored)
+  Gauges(scorer, request.study, Survey(request.study.markers, scorer).scored)
 }
