@@ -13,17 +13,16 @@ import ./score { Scorer }
 import ./survey { Scored }
 import ./verdict { Verdict }
 
+pub data Findings { scored: List<Scored>, regions: List<Region> }
+
 // A region's rung on the ladder, and the part of its line that's known before the first shuffle.
 data Entry { rung: Size, description: Text }
 
 pub type Judging { ladder: Frozen<Ladder>, entries: Frozen<List<Entry>>, panel: Panel }
 
-pub fn Judging.new(
-  request: Request,
-  scorer: Scorer,
-  scored: [Scored],
-  regions: [Region],
-) -> Judging {
+pub fn Judging.new(request: Request, findings: Findings) -> Judging {
+  Findings { scored, regions } = findings
+  scorer = Scorer(request.plots())
   markers = request.study.markers
   chosen = regions.map(region => Size(scored.partition_point(it => it.marker < region.best.marker)))
   ladder = Ladder(Gauges(scorer, request.study, scored), chosen)

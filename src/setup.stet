@@ -1,5 +1,5 @@
 // Works out all that comes before a call's first shuffle.
-import ./judging { Judging }
+import ./judging { Findings }
 import ./regions
 import ./replies
 import ./request { Request }
@@ -8,25 +8,19 @@ import ./score { Scorer }
 import ./survey { Survey }
 import ./trial { Trial }
 
-// Returns the reply's opening lines, the scan that's to follow them, and the regions if they're to
-// be judged too.
-pub fn prepare(request: Request, seed: u64) -> (Text, Scan, Judging?) uses nothing {
+// Returns the reply's opening lines, the scan that's to follow them, and the regions that it found.
+pub fn prepare(request: Request, seed: u64) -> (Text, Scan, Findings) uses nothing {
   claim if succeeds {
     result.1.is_of(trial_for(request, seed), request.settings.rule)
   }
 
   Request { study, settings, .. } = request
   plots = request.plots()
-  scorer = Scorer(plots)
-  survey = Survey(study.markers, scorer)
+  survey = Survey(study.markers, Scorer(plots))
   promising = regions.promising(study.markers, survey.scored, settings.min_lod, settings.dip)
   scan = Scan(Trial(study, plots, survey, seed), settings.rule)
-  judging: Judging? = match settings.judge {
-    :peak => none
-    :regions => Judging(request, scorer, survey.scored, promising)
-  }
-
-  (replies.opening(request, survey, promising, seed), scan, judging)
+  opening = replies.opening(request, survey, promising, seed)
+  (opening, scan, Findings { scored: survey.scored, regions: promising })
 }
 
 // Calls that differ only in their settings for regions, `dip`, `min_lod` and `judge`, get the same

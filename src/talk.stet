@@ -52,7 +52,7 @@ fn open_call(edit connection: Connection, workers: Workers) -> (Scan, Judging?)?
 
   request = try read_request(edit connection)
   seed = request.settings.seed else u64(Random.below(fresh_seeds))
-  (opening, scan, judging) = take_turn(
+  (opening, scan, findings) = take_turn(
     edit connection,
     workers,
     () => prepare(request, seed),
@@ -62,7 +62,10 @@ fn open_call(edit connection: Connection, workers: Workers) -> (Scan, Judging?)?
   }
 
   connection.send(opening)
-  (scan, judging)
+  if request.settings.judge is :peak { return (scan, none) }
+
+  // For the largest calls, this is as much work again, so the others get to go first.
+  (scan, take_turn(edit connection, workers, () => Judging(request, findings)))
 }
 
 fn run_to_verdict(edit connection: Connection, workers: Workers, start: Scan, judging: Judging?) {
