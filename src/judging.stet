@@ -40,9 +40,9 @@ pub fn Judging.new(request: Request, findings: Findings) -> Judging {
 // What a turn leaves, and the lines that it ends with.
 pub data Turn { scan: Scan, judging: Judging, lines: Text }
 
-pub fn Judging.take_turn(self, start: Scan) -> Turn {
+pub fn Judging.take_turn(self, start: Scan, batches: Int) -> Turn {
   var scan = start, judging = self
-  for _ in 0..start.batches_per_turn() {
+  for _ in 0..batches {
     if judging.is_finished(scan) { break }
     judging.run_batch(edit scan)
   }

@@ -97,6 +97,8 @@ test "calls that compete for workers each get the reply that they get alone" wit
       "{weak}scan seed=2\n",
       close_case("seed=3 budget=70"),
       close_case("seed=4 budget=70"),
+      "{strong}scan seed=1 budget=20 judge=regions min_lod=0\n",
+      close_case("seed=4 budget=70 judge=regions min_lod=0"),
     ]
     alone = calls.map(text => call("alone", text))
     expect simulate(only: [], () => tasks.map_index(calls.size, i => call("busy-{i}", calls[i])))

@@ -101,11 +101,11 @@ pub fn real_field(seed: u64, kind: Trait) -> List<Plant> {
 }
 
 // Writes a field as the lines of a call, up to the scan line. Measurements go in tenths.
-pub fn call_text(plants: [Plant]) -> Text {
+pub fn call_text(plants: [Plant], per_chromosome: Int = markers_per_chromosome) -> Text {
   var text = "plots {plants.map(plant => "{plant.plot}").join(" ")}\n"
   for marker in 0..plants[0].parents.size {
     parents = plants.map(plant => if plant.parents[marker] == 0 { "A" } else { "B" }).join("")
-    text.add("marker m{marker} {1 + marker / markers_per_chromosome} {marker} {parents}\n")
+    text.add("marker m{marker} {1 + marker / per_chromosome} {marker} {parents}\n")
   }
 
   words = plants.map(plant => plant.measurement.map(tenths => "{tenths}e-1") else "NA")

@@ -114,7 +114,8 @@ fn judge_regions(
   loop {
     invariant scan.continues(start)
 
-    turn = take_turn(edit connection, workers, () => judging.take_turn(scan))
+    turn =
+      take_turn(edit connection, workers, () => judging.take_turn(scan, scan.batches_per_turn()))
     connection.send(turn.lines)
     (scan, judging) = (turn.scan, turn.judging)
     if judging.is_finished(scan) { return scan }

@@ -1,0 +1,97 @@
+import random
+import ./model
+import ./samples { parse }
+import ./setup { prepare }
+import ./verdict { Alpha, Rule, Tally }
+
+// Returns the regions' markers, and the lines of all the turns, which have this many batches each.
+fn judge(call: Str, seed: u64, batches: Int) -> (List<Size>, List<Text>, Scan) {
+  request = parse(call)
+  (_, start, findings) = prepare(request, seed)
+  var turn = Judging(request, findings).take_turn(start, batches), lines = turn.lines
+  while not turn.judging.is_finished(turn.scan) {
+    turn = turn.judging.take_turn(turn.scan, batches)
+    lines += turn.lines
+  }
+
+  (
+    findings.regions.map(region => region.best.marker),
+    lines.lines().map(line => brief(line)),
+    turn.scan,
+  )
+}
+
+fn brief(line: Str) -> Text {
+  hidden = ["chromosome", "position", "lod", "effect", "explained", "p_low", "p_high"]
+  line.words().filter(word => not hidden.has(word.cut('=').0)).join(" ")
+}
+
+// Judges one score by itself, given each shuffle's highest.
+fn ruling_alone(score: model.Fraction, highest: [model.Fraction], rule: Rule) -> Ruling {
+  var tally = Tally {}
+  for lucky in highest {
+    tally.shuffles += 1
+    if lucky.compare(score) > 0 { tally.beat += 1 }
+    if lucky.compare(score) == 0 { tally.tied += 1 }
+    if rule.verdict(tally) is some(verdict) { return Ruling { verdict, tally } }
+  }
+
+  panic("the shuffles outlast the budget")
+}
+
+// The lines that the ticket asks for, if a turn has this many shuffles.
+fn model_lines(regions: [(Size, Ruling)], trait_shuffles: Int, turn: Int) -> List<Text> {
+  most = max(trait_shuffles, regions.map(((_, ruling)) => ruling.tally.shuffles).max() else 0)
+  var lines = List<Text>()
+  for shuffles in 1..=most {
+    for (marker, Ruling { verdict, tally }) in regions {
+      counts = "shuffles={shuffles} beat={tally.beat} tied={tally.tied}"
+      if tally.shuffles == shuffles {
+        lines.push("judged {verdict.name} marker=m{marker} {counts}")
+      }
+    }
+
+    open = regions.count(((_, ruling)) => ruling.tally.shuffles > shuffles)
+    if shuffles % turn == 0 and shuffles < most {
+      lines.push("progress shuffles={shuffles} open={open}")
+    }
+  }
+
+  totals = Verdict.all.map(kind => "{kind.name}={regions.count(((_, it)) => it.verdict == kind)}")
+  lines + ["summary shuffles={most} {totals.join(" ")}"]
+}
+
+fn expect_model_lines(plants: [model.Plant], seed: u64) {
+  if not model.is_testable(plants) { return }
+
+  var rng = random.new(seed)
+  alphas: List<Alpha> = [0.05, 0.3, 0.6, 0.9]
+  rule = Rule { alpha: alphas[rng.below(alphas.size)], budget: rng.between(1, 70) }
+  min_lod = if rng.chance(0.7) { 0.0 } else { rng.float() }
+  batches = rng.between(1, 3)
+  settings = "alpha={rule.alpha} budget={rule.budget} min_lod={min_lod}"
+  (markers, lines, scan) = judge("{model.call_text(plants, 1)}scan {settings}", seed, batches)
+
+  highest = List.filled_by(rule.budget, number => model.highest(plants, seed, number))
+  scores = model.explained(plants)
+  regions = markers.map(marker => {
+    (marker, ruling_alone(scores[marker] else panic("a region is scored"), highest, rule))
+  })
+
+  whole = ruling_alone(model.peak(plants) else panic("it's testable"), highest, rule)
+  expect scan.verdict() == whole.verdict and scan.tally == whole.tally
+  expect lines == model_lines(regions, whole.tally.shuffles, batches * batch_size)
+}
+
+test "each region is judged as the plain model judges it alone, in the turn that decides it" (
+  field: u64,
+  seed: u64,
+) {
+  set_time_limit(120s)
+  expect_model_lines(model.field(field), seed)
+}
+
+test "rounding never decides a region's counts" (field: u64, seed: u64) {
+  set_time_limit(120s)
+  expect_model_lines(model.lopsided_field(field), seed)
+}
