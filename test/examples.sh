@@ -18,3 +18,16 @@ expect_verdict() {
 expect_verdict root_depth "linked shuffles=242 beat=0 tied=0"
 expect_verdict wilting "hopeless shuffles=6 beat=4 tied=0"
 expect_verdict leaf_rolling "undecided shuffles=100000 beat=4917 tied=15"
+
+scan_depth() {
+  "$examples/scan.sh" "127.0.0.1:$PORT" "$examples/study.txt" "$examples/root_depth.txt" \
+    seed=42 min_lod=1 "$@"
+}
+
+scan_depth judge=regions | grep '^judged' | cut -d ' ' -f 2,3,7-11 | diff - <(
+  echo "hopeless marker=c1m9 effect=1.6748 explained=3.8 shuffles=111 beat=18 tied=0"
+  echo "linked marker=c2m4 effect=3.45155 explained=15.9 shuffles=242 beat=0 tied=0"
+)
+
+scan_depth >usual
+scan_depth judge=peak | cmp - usual

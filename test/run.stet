@@ -61,6 +61,13 @@ fn try_largest(port: net.Port, plants: Size, markers: Size) {
   expect_text(reply, "\nverdict linked shuffles=242 beat=0 tied=0 ")
   if reply.count("\nregion ") != markers { panic("a region is missing") }
 
+  // With one shuffle, every region's line comes in the same turn, which takes the most memory.
+  settings = "seed=1 min_lod=0 budget=1 judge=regions"
+  judged = reply_to(open_call(port, "{study}trait t{values}\nscan {settings}\n"))
+  expect_text(judged, " lod=Infinity effect=2000000000000000 explained=100.0 shuffles=1 beat=0 ")
+  expect_text(judged, "\nsummary shuffles=1 linked=0 hopeless=0 undecided={markers}\nverdict ")
+  if judged.count("\njudged ") != markers { panic("a region wasn't judged") }
+
   refusal = reply_to(open_call(port, "{study}marker extra 1 0 {letters[..plants]}\n"))
   expect_text(refusal, "has at most {markers} markers")
 }
