@@ -19,8 +19,12 @@ pub data Findings { scored: List<Scored>, regions: List<Region> }
 data Entry { rung: Size, description: Text }
 
 pub type Judging { ladder: Frozen<Ladder>, entries: Frozen<List<Entry>>, panel: Panel }
+  claim every entry in @entries.value { entry.rung < @panel.rulings.size }
 
 pub fn Judging.new(request: Request, findings: Findings) -> Judging {
+  claim result.entries.size == findings.regions.size and result.panel.rule == request.settings.rule
+  claim every region in 0..result.entries.size { result.ruling(region) is none }
+
   Findings { scored, regions } = findings
   scorer = Scorer(request.plots())
   markers = request.study.markers
@@ -41,41 +45,74 @@ pub fn Judging.new(request: Request, findings: Findings) -> Judging {
 pub data Turn { scan: Scan, judging: Judging, lines: Text }
 
 pub fn Judging.take_turn(self, start: Scan, batches: Int) -> Turn {
+  claim result.scan.continues(start) and result.judging.follows(self)
+
   var scan = start, judging = self
   for _ in 0..batches {
+    invariant scan.continues(start) and judging.follows(self)
+
     if judging.is_finished(scan) { break }
     judging.run_batch(edit scan)
   }
 
-  var lines = replies.judged(judging.judged_since(self))
+  judged = judging.judged_since(self)
+  var lines = replies.judged(judged.map(((at, ruling)) => (@entries[at].description[..], ruling)))
   lines += judging.standing(scan)
   Turn { scan, judging, lines }
 }
 
 pub fn Judging.is_finished(self, scan: Scan) -> Bool {
+  claim if result {
+    every region in 0..@entries.size { @ruling(region) is not none }
+  }
+
   scan.verdict() is not none and not @panel.is_open()
 }
 
 // The trait and the regions share each batch, and each counts as much of it as it needs.
 fn Judging.run_batch(edit self, edit scan: Scan) {
-  var climb = Climb(@ladder.value, @panel.low, @panel.high)
+  claim scan.continues(old scan) and @follows(old self)
+
+  var climb = Climb(@ladder.value, @panel.landings.low, @panel.landings.high)
   scan.run_batch(@shuffles(scan) / batch_size, (at, sums) => climb.see(at, sums))
   for place in climb.places { @panel.count(place) }
 }
 
-fn Judging.shuffles(self, scan: Scan) -> Int { max(@panel.shuffles, scan.tally.shuffles) }
+fn Judging.shuffles(self, scan: Scan) -> Int { max(@panel.landings.shuffles, scan.tally.shuffles) }
 
-// Returns the regions that have been judged since then, in the order of their lines.
-fn Judging.judged_since(self, earlier: Judging) -> List<(Str, Ruling)> {
-  var judged = List<(Str, Ruling)>()
-  for entry in @entries.value {
-    if earlier.panel.rulings[entry.rung] is none and @panel.rulings[entry.rung] is some(ruling) {
-      judged.push((entry.description, ruling))
+// Returns the regions that have been judged since then, by their numbers, in their lines' order.
+fn Judging.judged_since(self, earlier: Judging) -> List<(Size, Ruling)> {
+  proved require @follows(earlier)
+
+  // So a region gets its line in the turn that gives it its ruling, and in no other.
+  claim every region in 0..@entries.size {
+    result.count(line => line.0 == region)
+      == Int(earlier.ruling(region) is none and @ruling(region) is not none)
+  }
+
+  claim every line in result { line.0 < @entries.size and @ruling(line.0) == line.1 }
+
+  var judged = List<(Size, Ruling)>()
+  for region in 0..@entries.size {
+    invariant every other in 0..@entries.size {
+      judged.count(line => line.0 == other)
+        == Int(other < region and earlier.ruling(other) is none and @ruling(other) is not none)
+    }
+
+    if earlier.ruling(region) is none and @ruling(region) is some(ruling) {
+      judged.push((region, ruling))
     }
   }
 
   judged.sort_by_int(((_, ruling)) => ruling.tally.shuffles)
   judged
+}
+
+fn Judging.ruling(self, region: Size) -> Ruling? { @panel.rulings[@entries[region].rung] }
+
+// It has the same regions, and no ruling has changed or been lost since then.
+spec fn Judging.follows(self, earlier: Judging) -> Bool {
+  identical(@entries, earlier.entries) and @panel.follows(earlier.panel)
 }
 
 fn Judging.standing(self, scan: Scan) -> Text {

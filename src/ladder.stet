@@ -2,7 +2,7 @@
 import hint
 import masks
 import ./gauges { Gauges, Height, Point }
-import ./panel { Place, place_on }
+import ./landings { Place, place_on }
 import ./rows { Lanes, batch_size }
 
 pub type Ladder { gauges: Gauges, rungs: List<Height> }
@@ -22,7 +22,13 @@ pub fn Ladder.new(take gauges: Gauges, chosen: [Size]) -> Ladder {
 pub fn Ladder.rung_count(self) -> Size { @rungs.size }
 
 // Returns the rung of a marker that was chosen.
-pub fn Ladder.rung_of(self, at: Size) -> Size { @place(@gauges.each[at].real_height()) / 2 }
+pub fn Ladder.rung_of(self, at: Size) -> Size {
+  claim result < @rung_count()
+
+  place = @place(@gauges.each[at].real_height())
+  if place != place_on(place / 2) { panic("a chosen marker is on a rung") }
+  place / 2
+}
 
 fn Ladder.place(self, height: Height) -> Place {
   rung = @rungs.partition_point(lower => @gauges.compare(lower, height) < 0)

@@ -16,7 +16,8 @@ fn expect_model_places(plants: [model.Plant], seed: u64, batch: Int) {
 
   trial = trial_of(model.call_text(plants), seed)
   var climb = Climb(ladder, low, high)
-  expect trial.watch_batch(batch, (at, sums) => climb.see(at, sums)) == trial.run_batch(batch)
+  expect trial.run_batch(batch, (at, sums) => climb.see(at, sums))
+    == trial.run_batch(batch, (_, _) => {})
   for lane, place in climb.places {
     highest = model.highest(plants, seed, batch * batch_size + lane)
     for at in chosen.filter(at => low <= ladder.rung_of(at) < high) {

@@ -32,7 +32,7 @@ test "each rung gets the ruling that it would get alone, as soon as it would" (s
   }
 
   expect not panel.is_open()
-  expect panel.shuffles == (alone.map(ruling => ruling.tally.shuffles).max() else 0)
+  expect panel.landings.shuffles == (alone.map(ruling => ruling.tally.shuffles).max() else 0)
 }
 
 test "the budget's last shuffle can still decide a rung" {

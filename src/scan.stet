@@ -52,7 +52,7 @@ pub fn Scan.run_batch(edit self, batch: Int, watch: fn(Size, Lanes)) {
     @tally.shuffles > old @tally.shuffles
   }
 
-  outcomes = @trial.watch_batch(batch, watch)
+  outcomes = @trial.run_batch(batch, watch)
   while @tally.shuffles / batch_size == batch and @verdict() is none {
     outcome = outcomes[@tally.shuffles % batch_size]
     @tally = Tally {
@@ -85,8 +85,8 @@ pub proof fn only_one_ending(scan: Scan, a: (Verdict, Tally), b: (Verdict, Tally
   claim if scan.ends_with(a.0, a.1) and scan.ends_with(b.0, b.1) { a == b }
 }
 
-fn outcome_of(trial: Trial, number: Size) -> Outcome {
-  trial.run_batch(number / batch_size)[number % batch_size]
+spec fn outcome_of(trial: Trial, number: Size) -> Outcome {
+  trial.outcome(number / batch_size, number % batch_size)
 }
 
 spec fn count_of(trial: Trial, outcome: Outcome, shuffles: Size) -> Int {

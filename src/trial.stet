@@ -94,21 +94,15 @@ fn without(plants: BitSet, others: BitSet) -> PlantBits {
 }
 
 // Runs the shuffles whose numbers start at `batch * batch_size`.
-pub fn Trial.run_batch(self, batch: Int) -> [Outcome; batch_size] {
-  claim every lane in 0..batch_size {
-    result[lane] == plain_outcome(@steps, deal(@plots, @plant_count, @seed, batch), lane)
-  }
-
-  @watch_batch(batch, (_, _) => {})
-}
-
-// Does the same, and shows `watch` each scored marker's sums, with its index among those markers.
-pub fn Trial.watch_batch(self, batch: Int, watch: fn(Size, Lanes)) -> [Outcome; batch_size] {
-  claim every lane in 0..batch_size {
-    result[lane] == plain_outcome(@steps, deal(@plots, @plant_count, @seed, batch), lane)
-  }
+// It shows `watch` each scored marker's sums, with its index among those markers.
+pub fn Trial.run_batch(self, batch: Int, watch: fn(Size, Lanes)) -> [Outcome; batch_size] {
+  claim every lane in 0..batch_size { result[lane] == @outcome(batch, lane) }
 
   compare_with_peak(@steps, deal(@plots, @plant_count, @seed, batch), watch)
+}
+
+pub spec fn Trial.outcome(self, batch: Int, lane: Int) -> Outcome {
+  plain_outcome(@steps, deal(@plots, @plant_count, @seed, batch), lane)
 }
 
 simd fn compare_with_peak(

@@ -51,6 +51,19 @@ pub fn Rule.verdict(self, tally: Tally) -> Verdict? {
   if tally.shuffles >= @budget { :undecided } else { none }
 }
 
+// After as many shuffles, fewer hits never undo a link, and more never undo a hopeless verdict. The
+// prover can't follow logarithms, so that's only tested.
+pub spec fn Rule.is_orderly(self) -> Bool {
+  every fewer: Tally {
+    every more: Tally {
+      if fewer.shuffles == more.shuffles and fewer.beat + fewer.tied <= more.beat + more.tied {
+        (@verdict(more) is not some(:linked) or @verdict(fewer) is some(:linked))
+          and (@verdict(fewer) is not some(:hopeless) or @verdict(more) is some(:hopeless))
+      }
+    }
+  }
+}
+
 // How many more shuffles beat or tied the peak than a p-value would lead one to expect. Both that
 // and `p` are in billionths.
 spec fn excess_hits(tally: Tally, p: Int) -> Int {
