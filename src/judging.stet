@@ -49,8 +49,6 @@ pub fn Judging.take_turn(self, start: Scan, batches: Int) -> Turn {
 
   var scan = start, judging = self
   for _ in 0..batches {
-    invariant scan.continues(start) and judging.follows(self)
-
     if judging.is_finished(scan) { break }
     judging.run_batch(edit scan)
   }

@@ -45,7 +45,6 @@ pub fn Landings.lowest(self) -> Tally {
   proved require @is_open()
   claim result.shuffles == @shuffles and is_tally_of(result, @low, @places)
 
-  proof around(@places, @low)
   tied = @landed[place_on(@low)]
   Tally { shuffles: @shuffles, beat: @shuffles - @under - tied, tied }
 }
@@ -61,7 +60,6 @@ pub fn Landings.close_lowest(edit self) {
   proved require @is_open()
   claim @places == old @places and @low == old @low + 1 and @high == old @high
 
-  proof around(@places, @low)
   @under += @landed[place_on(@low)] + @landed[place_on(@low) + 1]
   @low += 1
 }
@@ -70,7 +68,6 @@ pub fn Landings.close_highest(edit self) {
   proved require @is_open()
   claim @places == old @places and @low == old @low and @high == old @high - 1
 
-  proof around(@places, @high - 1)
   @high -= 1
   @over += @landed[place_on(@high)] + @landed[place_on(@high) - 1]
 }
@@ -80,17 +77,6 @@ pub spec fn is_tally_of(tally: Tally, rung: Int, places: [Place]) -> Bool {
   tally.shuffles <= places.size
     and tally.beat == places[..tally.shuffles].count(place => place > 2 * rung + 1)
     and tally.tied == places[..tally.shuffles].count(place => place == 2 * rung + 1)
-}
-
-proof fn around(places: [Place], rung: Int) {
-  spec under = places.count(place => place < 2 * rung + 1)
-  spec on = places.count(place => place == 2 * rung + 1)
-  spec over = places.count(place => place > 2 * rung + 1)
-  claim under + on + over == places.size
-  claim places.count(place => place < 2 * rung + 3)
-    == under + on + places.count(place => place == 2 * rung + 2)
-  claim places.count(place => place > 2 * rung - 1)
-    == over + on + places.count(place => place == 2 * rung)
 }
 
 pub proof fn reached_less(places: [Place], weak: Int, strong: Int) {

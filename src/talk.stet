@@ -116,6 +116,7 @@ fn judge_regions(
 
     turn =
       take_turn(edit connection, workers, () => judging.take_turn(scan, scan.batches_per_turn()))
+    prove turn.scan.continues(scan)
     connection.send(turn.lines)
     (scan, judging) = (turn.scan, turn.judging)
     if judging.is_finished(scan) { return scan }
