@@ -40,7 +40,8 @@ One connection carries one trait, as lines of UTF-8. Every line lists the plants
 | `alpha` | 0.05 | A trait is linked if its p-value is under this. That allows for all its markers, but not for your other traits. |
 | `budget` | 100000 | The most shuffles to run, up to 10000000. |
 | `min_lod` | 2 | The score that a peak needs to get a region. |
-| `dip` | 4 | The score has to fall by more than this between two peaks for them to be separate. It's a finite number, at least 1.5, and never changes the counts or the verdict. |
+| `dip` | 4 | The score has to fall by more than this between two peaks for them to be separate. It's a finite number, at least 1.5, and never changes the `verdict` line. |
+| `judge` | `peak` | With `regions`, every region is judged too (see below). It never changes the `verdict` line. |
 
 A call can have 5,000 plants and 100,000 markers, up to 50 million plants × markers. On one core, with markers in map order, a shuffle took about 5 µs for 300 plants × 5,000 markers, and 60 µs for 500 × 100,000.
 
@@ -50,8 +51,10 @@ A call can have 5,000 plants and 100,000 markers, up to 50 million plants × mar
 |-|-|
 | `started` | What's being used. A marker is `skipped` if no plot has measured plants from both parents. |
 | `peak` | The marker with the highest LOD, from a regression that gives each plot its own mean. |
-| `region` | One for each separate peak (see below), with its marker and its span. The strongest comes first. These are leads, and only the highest peak gets a verdict. |
-| `progress` | The counts so far, after each turn that didn't decide the trait. |
+| `region` | One for each separate peak (see below), with its marker and its span. The strongest comes first. Unless you set `judge=regions`, these are leads, and only the highest peak gets a verdict. |
+| `judged` | With `judge=regions`, one for each region, with its own verdict and its effect. |
+| `progress` | The counts so far, after each turn of shuffling that didn't decide the trait. With `judge=regions` it's `progress shuffles=N open=K`, after each that left the trait or a region open, and K counts the regions not yet judged. |
+| `summary` | With `judge=regions`, how many regions got each verdict, and the most shuffles that any of them or the trait counted. It's sent even if there are no regions. |
 | `verdict` | The last line: `linked`, `hopeless`, or `undecided` if the budget ran out. |
 | `error CODE WHY` | The last line otherwise. The code is `bad_request`, `untestable`, `timed_out`, `full` or `shutting_down`. |
 
@@ -71,6 +74,35 @@ Between two neighbouring peaks, the chromosome is cut at the position with the l
 
 Scores alone can't settle whether two peaks are two genes. Genes that are close together may share a region. And a badly typed or misplaced marker can split one gene's region, in which case you can raise `dip`.
 
+## Judging every region
+
+    $ examples/scan.sh 127.0.0.1:7400 examples/study.txt examples/root_depth.txt seed=42 min_lod=1 judge=regions
+    started trait=root_depth measured=195 missing=5 markers=44 skipped=0 seed=42 alpha=0.05 budget=100000
+    peak marker=c2m4 chromosome=2 position=40 lod=7.200
+    region marker=c2m4 chromosome=2 position=40 lod=7.200 from=30 to=50
+    region marker=c1m9 chromosome=1 position=90 lod=1.607 from=0 to=100
+    judged hopeless marker=c1m9 chromosome=1 position=90 lod=1.607 effect=1.6748 explained=3.8 shuffles=111 beat=18 tied=0 p_low=0.050570024 p_high=0.34543685
+    judged linked marker=c2m4 chromosome=2 position=40 lod=7.200 effect=3.45155 explained=15.9 shuffles=242 beat=0 tied=0 p_low=0 p_high=0.049952262
+    summary shuffles=242 linked=1 hopeless=1 undecided=0
+    verdict linked shuffles=242 beat=0 tied=0 p_low=0 p_high=0.049952262
+
+So the region on chromosome 2 is linked, and there a plant with parent B's marker has roots about 3.45 deeper. The one on chromosome 1 could easily be luck.
+
+Every region is judged on the same shuffles as the trait. A shuffle beats a region if its highest score, at any marker on any chromosome, is above that of the region's marker, and ties if the two are exactly equal. Each region has the trait's stopping rule, `alpha` and `budget`, and counts the shuffles up to its own deciding one. Shuffling ends once the trait and every region are decided.
+
+A `judged` line is sent at the end of the turn that decided it. The lines go by their `shuffles`, fewest first, and then in the regions' order. If an error ends the call, those that were sent stand, and there's no summary or verdict.
+
+- `effect` is how much more a B plant measures than an A plant, in the trait's own unit, to six significant digits. It's each plot's mean of measured B plants less its mean of measured A plants, averaged with the weight a × b ÷ (a + b), where a and b count those plants.
+- `explained` is the percentage of the variation within plots that the marker explains, to one decimal place. In both, halves round away from zero.
+
+Before you publish a region, know the limits:
+
+- The one chance in 1,000 is for each line, and not for the whole reply.
+- Each region is judged against luck alone, and not after allowing for the others. So one on the flank of a strong gene can be linked through that gene.
+- The effects of regions that only just pass tend to be overstated.
+
+However many regions there are, a shuffle usually takes up to 40% longer than with `judge=peak`, or up to twice as long in a tiny study or on a processor without AVX-512. It took five times as long where 100,000 different markers all tied in one shuffle of ten. Getting ready takes one more turn, which is about a second for the largest call.
+
 ## What's proved
 
 - **Measurements.** Each plant gets the number in its own place on the `trait` line, and only `NA` is missing. All of a trait's numbers are multiplied by one scale, and rounded to whole ones. None comes out as zero unless it's under 1e-22 in size, or under 1e-14 of another.
@@ -82,7 +114,12 @@ Scores alone can't settle whether two peaks are two genes. Genes that are close 
 - **Verdicts.** A trait is linked only if the share of shuffles that beat or tied its peak is under `alpha`, hopeless only if it's over, and undecided only once the budget is spent. No scan goes past its budget.
 - **Stopping.** A trait is never linked or hopeless while that share is within 2.5 standard errors of `alpha`. It always is once the count is off by more than 7 standard errors plus 16 shuffles. At the default `alpha`, a link takes over 100 shuffles, a peak that no shuffle reaches is linked by 1,600, and one that all of them reach is hopeless by 30. The exact stopping point between those bounds is only tested.
 - **Peaks.** Given the scores of a chromosome's positions in map order, every separate peak that reaches `min_lod` gets exactly one span, and nothing else gets one. Each span contains its peak, and two share at most an end. Finding those scores, where exactly a span ends, and turning spans into `region` lines are only tested.
-- **Dip.** Once two calls have been read, if they differ only in `dip` or `min_lod`, one seed gives them the same shuffles and the same rule for stopping, and so the same counts and verdict.
+- **Dip and judge.** Once two calls have been read, if they differ only in `dip`, `min_lod` or `judge`, one seed gives them the same shuffles and the same rule for stopping, and so the same verdict, with the same counts.
+- **Judged regions.** These take as given the order of the regions' scores, and where each shuffle's highest score lands among them. Finding those, and handing over each shuffle once, are only tested.
+  - A region is never linked while a stronger one isn't, nor hopeless while a weaker one isn't.
+  - Its counts are those of the first shuffles against its own score, each counted once. It's linked or hopeless only if the trait's stopping rule says so of those counts, and undecided only once the budget is spent.
+  - It's judged at the very shuffle that would decide it if it were alone. That part assumes that, after as many shuffles, fewer hits never undo a link and more never undo a hopeless verdict, which is only tested.
+  - A region's verdict never changes, and the judging isn't finished until each has one. A turn picks out for its lines just the regions that it decided, once each. Writing and sending the lines are only tested.
 - **Workers.** No call reads from or writes to the network while it holds a worker.
 
 ## What's only tested
@@ -91,8 +128,10 @@ Scores alone can't settle whether two peaks are two genes. Genes that are close 
 - That a shuffle makes every arrangement equally likely, and that moving a trait's decimal point changes no reply.
 - The exact stopping point, which takes logarithms. It's compared with exact arithmetic for up to 2,000 shuffles, and with 50-digit answers at a few sizes up to the largest budget. The one chance in 1,000 and the range of p-values are tested too.
 - Each position's best marker, the cuts, each region's ends, and the order of regions. They're compared with a plain model of the rules, on generated maps and on every curve of six positions with five levels of score.
+- Which region is the stronger, whether a shuffle beats or ties it, the order of `judged` lines, and the numbers in `progress` and `summary`. They're compared with a plain model that judges each region alone in exact fractions, including on scores that floats can't tell apart.
+- `effect` and `explained`, which are compared with the plain model in exact fractions, and how they're rounded.
 - That a published seed gives the counts that it gave before. The examples' counts are pinned.
 - The rest of reading a call (including each plant's plot and parents, the settings other than `seed`, and which calls are refused), and writing the reply (including the seed that it reports).
-- Taking turns, that a caller who hangs up frees the workers, that one who doesn't read holds up nobody, a full server, time limits, shutting down, and the largest sizes, including 50,000 peaks on one chromosome.
+- Taking turns, that a caller who hangs up frees the workers, that one who doesn't read holds up nobody, a full server, time limits, shutting down, and the largest sizes, including 50,000 peaks on one chromosome and 100,000 judged regions.
 
 Overflow and indexes are checked at run time, and so is that every scaled measurement fits in 15 digits. A failed check ends only its own call, and so does running out of memory. The connection is then reset, with no `error` line. The proofs are about calls that pass those checks.
