@@ -1,5 +1,4 @@
 // The regions' different scores, in order, and where each shuffle's highest score lands among them.
-import hint
 import masks
 import ./gauges { Gauges, Height, Point }
 import ./landings { Place, place_on }
@@ -63,7 +62,6 @@ pub inline fn Climb.see(edit self, at: Size, sums: Lanes) {
 
   var rising = u64(masks.bitmask_x16(lane => gauge.estimate(sums[lane]) >= @bars[lane]))
   while rising != 0 {
-    hint.cold_path()
     lane = masks.first_set_bit(rising)
     @rise(lane, gauge.height(sums[lane]))
     rising = masks.clear_first_set_bit(rising)
