@@ -101,7 +101,7 @@ Before you publish a region, know the limits:
 - Each region is judged against luck alone, and not after allowing for the others. So one on the flank of a strong gene can be linked through that gene.
 - The effects of regions that only just pass tend to be overstated.
 
-However many regions there are, a shuffle usually takes up to 40% longer than with `judge=peak`, or up to twice as long in a tiny study or on a processor without AVX-512. It took five times as long where 100,000 different markers all tied in one shuffle of ten. Getting ready takes one more turn, which is about a second for the largest call.
+However many regions there are, a shuffle usually takes 10 to 40% longer than with `judge=peak`, or up to twice as long in a tiny study or on a processor without AVX-512. It took about four times as long where 100,000 different markers all tied in one shuffle of ten. Getting ready takes one more turn, which is about a second for the largest call.
 
 ## What's proved
 
