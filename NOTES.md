@@ -1,24 +1,28 @@
 # Notes
 
 ## Open questions about the spec
-None.
+- What should `confirm=N` report if the extra shuffles take a link's support away? The ticket says linked, with the counts of all N. But those counts can put `p_high` back over `alpha`, and rule 6 forbids calling that linked. Rule 6 is kept, so such a trait or region is still open. It's linked at the first shuffle from N on whose counts support that, hopeless as soon as they show that, even before N, and undecided if the budget runs out first.
 
 ## Rules that must always hold
 1. A measurement is never shuffled out of its growing plot, lost or doubled.
 2. A plant that I didn't measure is left out, and never counted as zero. Every plant that I did measure is used, even if it measured zero.
 3. My verdict says exactly how many shuffles ran, and how many of them beat or tied the real peak.
 4. The same call with the same seed gives me the same counts, however busy the server is.
-5. Shuffling stops as soon as my trait is decided, along with every region if I asked to have them judged, and its turns go to the calls that are still uncertain.
+5. Shuffling stops as soon as my trait is decided, along with every region if I asked to have them judged, and its turns go to the calls that are still uncertain. The one exception is a link that I asked to `confirm`, which is shuffled on.
 6. I'm never told "linked" or "hopeless" unless the counts support it. If the budget runs out first, I'm told "undecided".
 7. Every separate peak that reaches `min_lod` gets exactly one region, which contains it. Two regions share at most an end.
 8. `dip` and `judge` never change my `verdict` line, and a seed that I've published gives the counts that it gave before.
 9. A region is never linked while a stronger one isn't, nor hopeless while a weaker one isn't.
 10. With `judge=regions`, every region gets exactly one `judged` line, with exact counts that don't depend on which other regions there are, or on how busy the server is.
+11. With `confirm=N`, no line says `linked` with fewer than N shuffles.
+12. Without `confirm`, or with `confirm=1`, my reply is exactly what it was before there was such a setting.
 
 ## Other rules
 - A shuffle that exactly equals the real peak is counted as `tied`, apart from those that `beat` it. Both count against a link.
 - A close case inherits a hopeless one's time on the processor, and never its budget.
 - A verdict counts the shuffles up to the deciding one. Any that were worked out past it and never read aren't counted.
+- With `confirm=N`, a trait or region that would be linked in fewer than N shuffles goes on in the same series, and is linked at N if the counts of all N support that. Until then it's open, in `progress` too. One that would be hopeless or undecided, or that needs N or more, stops where it would without `confirm`.
+- `confirm` is a whole number from 1 to the call's `budget`, whichever of the two is written first.
 - A plant's parent at a marker is `A` or `B`, and never unknown or both.
 - With `judge=peak`, the default, only a trait's highest peak gets a verdict, and the other regions are leads.
 - With `judge=regions`, each region is judged on the trait's own shuffles, by the same stopping rule, and counts them up to its own deciding one. A shuffle beats a region if its highest score anywhere is above that of the region's marker, and ties if they're exactly equal.
