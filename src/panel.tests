@@ -8,7 +8,9 @@ fn ruling_alone(rung: Size, places: [Place], rule: Rule) -> Ruling {
     tally.shuffles += 1
     if place > 2 * rung + 1 { tally.beat += 1 }
     if place == 2 * rung + 1 { tally.tied += 1 }
-    if rule.verdict(tally) is some(verdict) { return Ruling { verdict, tally } }
+    verdict = Rule { ..rule, confirm: 1 }.verdict(tally) else continue
+    if verdict is :linked and tally.shuffles < rule.confirm { continue }
+    return Ruling { verdict, tally }
   }
 
   panic("the places outlast the budget")
@@ -17,7 +19,8 @@ fn ruling_alone(rung: Size, places: [Place], rule: Rule) -> Ruling {
 test "each rung gets the ruling that it would get alone, as soon as it would" (seed: u64) {
   var rng = random.new(seed)
   alphas: List<Alpha> = [0.000000001, 0.05, 0.3, 0.5, 0.9, 0.999999999]
-  rule = Rule { alpha: alphas[rng.below(alphas.size)], budget: rng.between(1, 600) }
+  var rule = Rule { alpha: alphas[rng.below(alphas.size)], budget: rng.between(1, 600) }
+  rule.confirm = each(1, rng.between(1, rule.budget))
   rungs = rng.below(30)
   reach = rng.between(1, 2 * rungs + 1)
   places = List.filled_by(rule.budget, _ => Place(min(rng.below(reach), rng.below(reach))))

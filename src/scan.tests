@@ -23,6 +23,41 @@ test "a scan's counts match the plain model's, one shuffle at a time" (field: u6
   expect finished(Scan(trial_of(model.call_text(plants), seed), rule)).tally == tally
 }
 
+test "confirm takes an early link on to its number of shuffles, and changes no other scan" (
+  field: u64,
+  seed: u64,
+) {
+  plants = model.field(field)
+  if not model.is_testable(plants) { return }
+
+  trial = trial_of(model.call_text(plants), seed)
+  rule = Rule { alpha: 0.9, budget: 60 }
+  usual = finished(Scan(trial, rule))
+  outcomes = model.outcomes(plants, seed, 0, rule.budget)
+  for confirm in 1..=rule.budget {
+    scan = finished(Scan(trial, Rule { ..rule, confirm }))
+    expect scan.tally == tally_of(outcomes[..scan.tally.shuffles])
+    if usual.verdict() != :linked or usual.tally.shuffles >= confirm {
+      expect scan.verdict() == usual.verdict() and scan.tally == usual.tally
+    } else if tally_of(outcomes[..confirm]).p_range().1 <= rule.alpha {
+      expect scan.verdict() == :linked and scan.tally.shuffles == confirm
+    } else if scan.verdict() == :linked {
+      expect scan.tally.shuffles > confirm and scan.tally.p_range().1 <= rule.alpha
+    } else {
+      // At this alpha, 60 shuffles are too few to be hopeless.
+      expect scan.verdict() == :undecided and scan.tally.shuffles == rule.budget
+    }
+  }
+}
+
+fn tally_of(outcomes: [Text]) -> Tally {
+  Tally {
+    shuffles: outcomes.size,
+    beat: outcomes.count(outcome => outcome == "beat"),
+    tied: outcomes.count(outcome => outcome == "tied"),
+  }
+}
+
 // Of the 20 ways to split six values in half, only the real one and its mirror image reach the
 // peak.
 test "a p-value of exactly alpha uses its whole budget, and no more" {

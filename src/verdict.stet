@@ -19,33 +19,34 @@ pub data Tally { shuffles: Count = 0, beat: Count = 0, tied: Count = 0 }
 
 pub type Verdict = linked | hopeless | undecided
 
-// A trait is linked if its p-value is under `alpha`. It gets at most `budget` shuffles.
-pub data Rule { alpha: Alpha = 0.05, budget: Budget = 100_000 }
+// A trait is linked if its p-value is under `alpha`. It gets at most `budget` shuffles, and a link
+// takes at least `confirm`.
+pub data Rule { alpha: Alpha = 0.05, budget: Budget = 100_000, confirm: Budget = 1 }
+  where confirm <= budget
 
 // Returns none if the trait needs another shuffle.
 pub fn Rule.verdict(self, tally: Tally) -> Verdict? {
   spec excess = excess_hits(tally, @alpha.units)
   spec is_decided = result is some(:linked | :hopeless)
+  spec is_too_soon = excess < 0 and tally.shuffles < @confirm
 
-  // A trait is decided as soon as the counts rule alpha out, and on the side that they show.
-  claim is_decided == tally.rules_out(@alpha.units)
-  claim if result is some(:linked) { excess < 0 }
+  // A trait is decided as soon as the counts rule alpha out, and on the side that they show. Only a
+  // link has to wait, and the counts that it's given with still have to rule alpha out.
+  claim is_decided == (tally.rules_out(@alpha.units) and not is_too_soon)
+  claim if result is some(:linked) { excess < 0 and tally.shuffles >= @confirm }
   claim if result is some(:hopeless) { excess > 0 }
 
   // Counts that could easily be luck never decide it, and overwhelming ones always do.
   claim if could_be_luck(tally, @alpha.units) { not is_decided }
-  claim if is_overwhelming(tally, @alpha.units) { is_decided }
+  claim if is_overwhelming(tally, @alpha.units) { is_decided or is_too_soon }
 
   claim if result is some(:undecided) { tally.shuffles >= @budget }
   claim if result is none { tally.shuffles < @budget }
   claim never panics
 
   if tally.rules_out(@alpha.units) {
-    return if tally.hits() * certain.units < tally.shuffles * @alpha.units {
-      :linked
-    } else {
-      :hopeless
-    }
+    if tally.hits() * certain.units >= tally.shuffles * @alpha.units { return :hopeless }
+    if tally.shuffles >= @confirm { return :linked }
   }
 
   if tally.shuffles >= @budget { :undecided } else { none }
@@ -88,7 +89,7 @@ spec fn is_overwhelming(tally: Tally, p: Int) -> Bool {
 pub proof fn at_five_percent(rule: Rule, tally: Tally) {
   require rule.alpha.units == 50_000_000
   claim if rule.verdict(tally) is some(:linked) { tally.shuffles > 100 }
-  claim if tally.beat + tally.tied == 0 and tally.shuffles >= 1_600 {
+  claim if tally.beat + tally.tied == 0 and tally.shuffles >= max(1_600, rule.confirm) {
     rule.verdict(tally) is some(:linked)
   }
 

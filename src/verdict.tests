@@ -19,6 +19,20 @@ test "a close case goes on to the end of its budget" {
   expect Rule { budget: 242 }.verdict(Tally { shuffles: 242 }) == :linked
 }
 
+test "a link waits for the shuffles that confirm it, and a hopeless verdict doesn't" {
+  rule = Rule { confirm: 1_000 }
+  expect rule.verdict(Tally { shuffles: each(242, 999) }) is none
+  expect rule.verdict(Tally { shuffles: each(1_000, 1_001) }) == :linked
+  expect rule.verdict(Tally { shuffles: 3, beat: 3 }) == :hopeless
+}
+
+// These would have been linked at 242, but one hit in 243 doesn't rule out a p-value of 0.05.
+test "a link that the extra shuffles don't support isn't given" {
+  tally = Tally { shuffles: 243, beat: 1 }
+  expect Rule { confirm: 243 }.verdict(tally) is none
+  expect Rule { confirm: 243, budget: 243 }.verdict(tally) == :undecided
+}
+
 // The stopping rule in exact arithmetic. Returns the verdict after each number of hits.
 fn exact_verdicts(alpha: Alpha, shuffles: Size) -> List<Verdict?> {
   (hit, miss) = (alpha.units, 1_000_000_000 - alpha.units)
@@ -39,7 +53,11 @@ fn exact_verdicts(alpha: Alpha, shuffles: Size) -> List<Verdict?> {
 fn expect_exact_verdicts(alpha: Alpha, shuffles: Size) {
   for hits, verdict in exact_verdicts(alpha, shuffles) {
     tied = hits / 3
-    expect Rule { alpha }.verdict(Tally { shuffles, beat: hits - tied, tied }) == verdict
+    tally = Tally { shuffles, beat: hits - tied, tied }
+    expect Rule { alpha }.verdict(tally) == verdict
+    expect Rule { alpha, confirm: max(shuffles, 1) }.verdict(tally) == verdict
+    expect Rule { alpha, confirm: shuffles + 1 }.verdict(tally)
+      == if verdict == :linked { none } else { verdict }
   }
 }
 
@@ -103,6 +121,12 @@ test "as hits grow, a verdict goes from linked to undecided to hopeless, and nev
     next = order.find(rule.verdict(Tally { shuffles, beat })) else panic("the budget is spent")
     expect next >= stage
     stage = next
+
+    // While links have to wait, the same counts are hopeless, and none is linked.
+    if shuffles < max_budget {
+      waiting = Rule { alpha, budget: max_budget, confirm: shuffles + 1 }
+      expect waiting.verdict(Tally { shuffles, beat }) == if stage == 2 { :hopeless } else { none }
+    }
   }
 }
 
