@@ -33,7 +33,9 @@ fn ruling_alone(score: model.Fraction, highest: [model.Fraction], rule: Rule) ->
     tally.shuffles += 1
     if lucky.compare(score) > 0 { tally.beat += 1 }
     if lucky.compare(score) == 0 { tally.tied += 1 }
-    if rule.verdict(tally) is some(verdict) { return Ruling { verdict, tally } }
+    verdict = Rule { ..rule, confirm: 1 }.verdict(tally) else continue
+    if verdict is :linked and tally.shuffles < rule.confirm { continue }
+    return Ruling { verdict, tally }
   }
 
   panic("the shuffles outlast the budget")
@@ -66,21 +68,23 @@ fn expect_model_lines(plants: [model.Plant], seed: u64) {
 
   var rng = random.new(seed)
   alphas: List<Alpha> = [0.05, 0.3, 0.6, 0.9]
-  rule = Rule { alpha: alphas[rng.below(alphas.size)], budget: rng.between(1, 70) }
+  var rule = Rule { alpha: alphas[rng.below(alphas.size)], budget: rng.between(1, 70) }
   min_lod = if rng.chance(0.7) { 0.0 } else { rng.float() }
   batches = rng.between(1, 3)
-  settings = "alpha={rule.alpha} budget={rule.budget} min_lod={min_lod}"
-  (markers, lines, scan) = judge("{model.call_text(plants, 1)}scan {settings}", seed, batches)
-
   highest = List.filled_by(rule.budget, number => model.highest(plants, seed, number))
   scores = model.explained(plants)
-  regions = markers.map(marker => {
-    (marker, ruling_alone(scores[marker] else panic("a region is scored"), highest, rule))
-  })
+  for confirm in [1, rng.between(1, rule.budget), rule.budget] {
+    rule.confirm = confirm
+    settings = "alpha={rule.alpha} budget={rule.budget} confirm={confirm} min_lod={min_lod}"
+    (markers, lines, scan) = judge("{model.call_text(plants, 1)}scan {settings}", seed, batches)
+    regions = markers.map(marker => {
+      (marker, ruling_alone(scores[marker] else panic("a region is scored"), highest, rule))
+    })
 
-  whole = ruling_alone(model.peak(plants) else panic("it's testable"), highest, rule)
-  expect scan.verdict() == whole.verdict and scan.tally == whole.tally
-  expect lines == model_lines(regions, whole.tally.shuffles, batches * batch_size)
+    whole = ruling_alone(model.peak(plants) else panic("it's testable"), highest, rule)
+    expect scan.verdict() == whole.verdict and scan.tally == whole.tally
+    expect lines == model_lines(regions, whole.tally.shuffles, batches * batch_size)
+  }
 }
 
 test "each region is judged as the plain model judges it alone, in the turn that decides it" (

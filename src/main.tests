@@ -99,6 +99,8 @@ test "calls that compete for workers each get the reply that they get alone" wit
       close_case("seed=4 budget=70"),
       "{strong}scan seed=1 budget=20 judge=regions min_lod=0\n",
       close_case("seed=4 budget=70 judge=regions min_lod=0"),
+      "{strong}scan seed=1 alpha=0.5 confirm=40\n",
+      "{strong}scan seed=1 alpha=0.5 confirm=40 judge=regions min_lod=0\n",
     ]
     alone = calls.map(text => call("alone", text))
     expect simulate(only: [], () => tasks.map_index(calls.size, i => call("busy-{i}", calls[i])))
@@ -362,22 +364,23 @@ test "an effect is in the trait's own unit" with scenarios {
   })
 }
 
+const eight_plants = """
+  plots n n n n s s s s
+  marker a 1 0 AABBABBB
+  marker b 2 0 BBAABBBA
+  trait t 0 2 6 8 100 103 NA 105
+  scan seed=1 judge=regions
+  """
+
 test "regions are judged with plots, a zero, a missing plant and ties" with scenarios {
   with_server(() => {
-    text = """
-      plots n n n n s s s s
-      marker a 1 0 AABBABBB
-      marker b 2 0 BBAABBBA
-      trait t 0 2 6 8 100 103 NA 105
-      scan seed=1 judge=regions
-      """
-    expect rulings_in(call("a", "{text}\n")) == [
+    expect rulings_in(call("a", "{eight_plants}\n")) == [
       "judged hopeless marker=b effect=-5 explained=79.1 shuffles=182 beat=18 tied=7",
       "judged hopeless marker=a effect=5.2 explained=85.6 shuffles=305 beat=0 tied=35",
       "summary shuffles=305 linked=0 hopeless=2 undecided=0",
       "verdict hopeless shuffles=305 beat=0 tied=35",
     ]
-    expect rulings_in(call("b", "{text} alpha=0.3\n")) == [
+    expect rulings_in(call("b", "{eight_plants} alpha=0.3\n")) == [
       "judged linked marker=a effect=5.2 explained=85.6 shuffles=45 beat=0 tied=2",
       "judged linked marker=b effect=-5 explained=79.1 shuffles=75 beat=4 tied=3",
       "summary shuffles=75 linked=2 hopeless=0 undecided=0",
@@ -392,5 +395,79 @@ test "a bad judge is a bad request" with scenarios {
       [line] = scan_row(row("S"), settings) else panic("a refusal is one line")
       expect line.starts_with("error bad_request line 4: judge ")
     }
+  })
+}
+
+test "links are shuffled on to confirm, and a hopeless region isn't" with scenarios {
+  with_server(() => {
+    reply = scan_row(four_markers, "judge=regions min_lod=0 confirm=1000")
+    expect rulings_in(reply) == [
+      z_hopeless,
+      s_linked.replace("242", "1000"),
+      r_linked.replace("242", "1000"),
+      "judged linked marker=v effect=16.25 explained=39.0 shuffles=1000 beat=9 tied=1",
+      "summary shuffles=1000 linked=3 hopeless=1 undecided=0",
+      "verdict linked shuffles=1000 beat=0 tied=0",
+    ]
+    expect scan_row(four_markers, "judge=peak min_lod=0 confirm=1000") == reply[..6] + reply[11..]
+  })
+}
+
+test "a region that needs more shuffles than confirm ends as it does without it" with scenarios {
+  with_server(() => {
+    confirmed = [z_hopeless, s_linked, r_linked].map(line => line.replace("242", "300"))
+    expect rulings_in(scan_row(four_markers, "judge=regions min_lod=0 confirm=300"))
+      == confirmed + [
+        "judged linked marker=v effect=16.25 explained=39.0 shuffles=475 beat=5 tied=0",
+        "summary shuffles=475 linked=3 hopeless=1 undecided=0",
+        "verdict linked shuffles=300 beat=0 tied=0",
+      ]
+    spent = scan_row(four_markers, "judge=regions min_lod=0 confirm=300 budget=300")
+    expect rulings_in(spent)
+      == confirmed + [
+        "judged undecided marker=v effect=16.25 explained=39.0 shuffles=300 beat=4 tied=0",
+        "summary shuffles=300 linked=2 hopeless=1 undecided=1",
+        "verdict linked shuffles=300 beat=0 tied=0",
+      ]
+  })
+}
+
+test "a confirmed link counts the extra shuffles that beat or tie it" with scenarios {
+  with_server(() => {
+    expect rulings_in(call("a", "{eight_plants} alpha=0.3 confirm=500\n")) == [
+      "judged linked marker=a effect=5.2 explained=85.6 shuffles=500 beat=0 tied=60",
+      "judged linked marker=b effect=-5 explained=79.1 shuffles=500 beat=60 tied=24",
+      "summary shuffles=500 linked=2 hopeless=0 undecided=0",
+      "verdict linked shuffles=500 beat=0 tied=60",
+    ]
+  })
+}
+
+test "a confirm that every link already has changes nothing" with scenarios {
+  with_server(() => {
+    settings = "min_lod=0 judge={each("peak", "regions")}"
+    usual = scan_row(four_markers, settings)
+    for confirm in [1, 242] {
+      expect scan_row(four_markers, "{settings} confirm={confirm}") == usual
+    }
+  })
+}
+
+test "a bad confirm is a bad request" with scenarios {
+  with_server(() => {
+    for settings in [
+      "confirm=0",
+      "confirm=1.5",
+      "confirm=",
+      "confirm=5 confirm=5",
+      "confirm=100001",
+      "confirm=301 budget=300",
+      "budget=300 confirm=301",
+    ] {
+      [line] = scan_row(row("S"), settings) else panic("a refusal is one line")
+      expect line.starts_with("error bad_request line 4: confirm ")
+    }
+
+    expect scan_row(row("Z"), "confirm=100001 budget=200000") == scan_row(row("Z"), "budget=200000")
   })
 }

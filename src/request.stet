@@ -5,6 +5,7 @@ import ./study { Invalid, Study }
 import ./verdict { Alpha, Budget, Probability, Rule, max_budget }
 
 const max_name_size = 64
+const bad_confirm = "confirm has to be a whole number from 1 to the budget"
 
 // A whole call, ready to scan.
 pub data Request { study: Study, measured: Trait, settings: Settings }
@@ -139,7 +140,7 @@ fn parse_settings(words: [Str]) -> Settings {
   // A seed that the caller gives is the one that's kept.
   claim if succeeds { has_seed_of(result, words) }
 
-  var settings = Settings {}, given = Set<Text>()
+  var settings = Settings {}, given = Set<Text>(), confirm: Budget = 1
   for at, word in words {
     invariant every done in words[..at] { done.cut('=').0 != "seed" or given.has("seed") }
 
@@ -157,14 +158,18 @@ fn parse_settings(words: [Str]) -> Settings {
         else fail Invalid { reason: "dip has to be a finite number, at least 1.5" }
       "judge" => settings.judge = Judge.from_name(value)
         else fail Invalid { reason: "judge has to be peak or regions" }
+      "confirm" => confirm = parse_budget(value) else fail Invalid { reason: bad_confirm }
       else => fail Invalid {
-        reason: "the settings are seed, alpha, budget, min_lod, dip and judge",
+        reason: "the settings are seed, alpha, budget, min_lod, dip, judge and confirm",
       }
     }
 
     if not given.add(name) { fail Invalid { reason: "{name} is set twice" } }
   }
 
+  // The budget may be written after it.
+  if confirm > settings.rule.budget { fail Invalid { reason: bad_confirm } }
+  settings.rule.confirm = confirm
   settings
 }
 

@@ -25,6 +25,17 @@ test "judge is peak unless it's set, and sets nothing else" {
   expect parse_settings(["seed=1", "judge=regions"]) == Settings { seed: 1, judge: :regions }
 }
 
+test "confirm is 1 unless it's set, and can be as high as a budget on either side of it" {
+  expect parse_settings([]).rule.confirm == 1
+  expect parse_settings(["confirm=1"]) == Settings {}
+  expect parse_settings(["confirm=100000"]) == Settings { rule: Rule { confirm: 100_000 } }
+
+  number = each(1, 300, 100_001, 10_000_000)
+  expected = Settings { rule: Rule { budget: number, confirm: number } }
+  expect parse_settings(["confirm={number}", "budget={number}"]) == expected
+  expect parse_settings(["budget={number}", "confirm={number}"]) == expected
+}
+
 fn refusal(call: Str) -> Text {
   _ = parse(call) catch invalid { return invalid.reason }
   "accepted"
@@ -63,7 +74,8 @@ test "a bad trait is refused with the reason" {
 
 test "a bad setting is refused with the reason" {
   expect refusal("scan fast") == "expected SETTING=VALUE"
-  expect refusal("scan lod=3") == "the settings are seed, alpha, budget, min_lod, dip and judge"
+  expect refusal("scan lod=3")
+    == "the settings are seed, alpha, budget, min_lod, dip, judge and confirm"
   expect refusal("scan min_lod={each("", "NaN")}") == "min_lod has to be a number"
   expect refusal("scan seed={each("-1", "1.5", "18446744073709551616")}")
     == "seed has to be a whole number from 0 to 2^64 - 1"
@@ -75,6 +87,12 @@ test "a bad setting is refused with the reason" {
   expect refusal("scan dip={each("1.4", "-4", "", "deep", "Infinity", "1e999", "NaN")}")
     == "dip has to be a finite number, at least 1.5"
   expect refusal("scan dip=4 dip=4") == "dip is set twice"
+}
+
+test "a bad confirm is refused with the reason" {
+  expect refusal("scan confirm={each("-1", "1e3", "many", "10000001 budget=10000000")}")
+    == "confirm has to be a whole number from 1 to the budget"
+  expect refusal("scan confirm=5 confirm=5") == "confirm is set twice"
 }
 
 test "no line makes the reader panic" (start: u8, rest: List<u8>) {

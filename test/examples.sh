@@ -10,8 +10,12 @@ trap 'kill $server; wait $server' EXIT
 exec 4<ready
 read -r _ <&4
 
+scan_example() {
+  "$examples/scan.sh" "127.0.0.1:$PORT" "$examples/study.txt" "$examples/$1.txt" seed=42 "${@:2}"
+}
+
 expect_verdict() {
-  "$examples/scan.sh" "127.0.0.1:$PORT" "$examples/study.txt" "$examples/$1.txt" seed=42 >reply
+  scan_example "$1" "${@:3}" >reply
   grep -q "^verdict $2 " reply || { cat reply; exit 1; }
 }
 
@@ -31,3 +35,14 @@ scan_depth judge=regions | grep '^judged' | cut -d ' ' -f 2,3,7-11 | diff - <(
 
 scan_depth >usual
 scan_depth judge=peak | cmp - usual
+
+scan_example root_depth >usual
+scan_example root_depth confirm=1000 | diff - <(
+  grep -v '^verdict' usual
+  echo "verdict linked shuffles=1000 beat=0 tied=0 p_low=0 p_high=0.013721501"
+)
+
+expect_verdict root_depth "linked shuffles=243 beat=0 tied=0" confirm=243
+scan_example root_depth confirm=242 | cmp - usual
+scan_example root_depth confirm=1 | cmp - usual
+expect_verdict wilting "hopeless shuffles=6 beat=4 tied=0" confirm=1000
