@@ -453,6 +453,28 @@ test "a confirm that every link already has changes nothing" with scenarios {
   })
 }
 
+// Returns how the close case ends at this alpha. Its one region has to end the same way.
+fn ending_at(alpha: Str, settings: Str) -> Text {
+  text = close_case("{settings} min_lod=0").replace("alpha=0.1", "alpha={alpha}")
+  ending = rulings_in(call("a", text)).last() else panic("a reply has a last line")
+  judged = rulings_in(call("b", text.replace("scan", "scan judge=regions")))
+  (verdict, counts) = ending.trim_prefix("verdict ").cut(' ')
+  expect judged.has("judged {verdict} marker=m effect=3 explained=77.1 {counts else ""}")
+  expect judged.last() == ending
+  ending
+}
+
+// Shuffle 50 ties the peak, which puts p_high back over alpha until shuffle 70.
+test "a link that has lost its support at confirm goes on until it has it again" with scenarios {
+  with_server(() => {
+    expect ending_at("0.3", "seed=5") == "verdict linked shuffles=45 beat=0 tied=2"
+    expect ending_at("0.3", "seed=5 confirm=49") == "verdict linked shuffles=49 beat=0 tied=2"
+    expect ending_at("0.3", "seed=5 confirm=50") == "verdict linked shuffles=70 beat=0 tied=6"
+    expect ending_at("0.3", "seed=5 confirm=50 budget=50")
+      == "verdict undecided shuffles=50 beat=0 tied=3"
+  })
+}
+
 test "a bad confirm is a bad request" with scenarios {
   with_server(() => {
     for settings in [

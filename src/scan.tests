@@ -67,3 +67,13 @@ test "a p-value of exactly alpha uses its whole budget, and no more" {
   expect scan.tally is Tally { shuffles: 5_001, beat: 0, tied: 430..=570 }
   expect scan.after_turn().tally == scan.tally
 }
+
+// That p-value is over this alpha, and this is one of the rare seeds that link it all the same.
+test "a link that the extra shuffles overturn is hopeless, as soon as they show it" {
+  trial = trial_of("plots n n n n n n\nmarker m 1 0 AAABBB\ntrait t 1 2 3 4 5 6", 86_977)
+  usual = finished(Scan(trial, Rule { alpha: 0.095 }))
+  expect usual.verdict() == :linked and usual.tally == Tally { shuffles: 147, tied: 1 }
+
+  scan = finished(Scan(trial, Rule { alpha: 0.095, confirm: 100_000 }))
+  expect scan.verdict() == :hopeless and scan.tally == Tally { shuffles: 42_119, tied: 4_306 }
+}
