@@ -23,6 +23,11 @@ pub type Panel {
     }
   }
 
+  // No rung is linked with fewer shuffles than the caller asked for.
+  claim every ruling in @rulings {
+    if ruling is some(Ruling { verdict: :linked, tally }) { tally.shuffles >= @rule.confirm }
+  }
+
   // Each rung is ruled on at the shuffle that would decide it if it were alone.
   claim are_prompt(@rulings, @landings.places, @landings.shuffles + 1, @rule)
 

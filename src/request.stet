@@ -48,11 +48,13 @@ pub fn Reader.new() -> Reader { Reader {} }
 
 // Takes the call's next line, and returns the request if that line completes it.
 pub fn Reader.add_line(edit self, bytes: [u8]) -> Request? uses nothing {
-  // Only a trait line changes the trait, and a scan line hands it over with that line's seed.
+  // Only a trait line changes the trait, and a scan line hands it over with that line's seed and
+  // `confirm`.
   claim if succeeds {
     bytes.utf8() is some(text)
       and if result is some(request) {
         has_seed_of(request.settings, text.words().list()[1..])
+          and has_confirm_of(request.settings, text.words().list()[1..])
           and identical(some(request.measured), old @measured)
       } else {
         identical(@measured, old @measured)
@@ -137,12 +139,20 @@ fn Reader.finish(edit self, settings: Settings) -> Request {
 }
 
 fn parse_settings(words: [Str]) -> Settings {
-  // A seed that the caller gives is the one that's kept.
+  // A seed or a `confirm` that the caller gives is the one that's kept.
   claim if succeeds { has_seed_of(result, words) }
+  claim if succeeds { has_confirm_of(result, words) }
 
   var settings = Settings {}, given = Set<Text>(), confirm: Budget = 1
   for at, word in words {
     invariant every done in words[..at] { done.cut('=').0 != "seed" or given.has("seed") }
+    invariant every done in words[..at] {
+      if done.cut('=') is ("confirm", some(value)) {
+        given.has("confirm") and value.to_int() == confirm
+      }
+    }
+
+    invariant confirm == 1 or any done in words[..at] { done.cut('=').0 == "confirm" }
 
     (name, some(value)) = word.cut('=') else fail Invalid { reason: "expected SETTING=VALUE" }
     match name {
@@ -179,6 +189,14 @@ spec fn has_seed_of(settings: Settings, words: [Str]) -> Bool {
       settings.seed is not none and settings.seed == value.to_u64()
     }
   }
+}
+
+// It's the caller's number, or 1 if she gave none.
+spec fn has_confirm_of(settings: Settings, words: [Str]) -> Bool {
+  (settings.rule.confirm == 1 or any word in words { word.cut('=').0 == "confirm" })
+    and every word in words {
+      if word.cut('=') is ("confirm", some(value)) { value.to_int() == settings.rule.confirm }
+    }
 }
 
 fn parse_alpha(word: Str) -> Alpha? { Alpha.of(try Probability.read(word)) }

@@ -7,7 +7,7 @@ import ./verdict { Rule, Tally, Verdict }
 // a seeded call's progress lines repeat too.
 const turn_cost = 50_000_000
 
-pub type Scan { trial: Frozen<Trial>, rule: Rule, pub readonly tally: Tally }
+pub type Scan { trial: Frozen<Trial>, pub readonly rule: Rule, pub readonly tally: Tally }
   // The tally counts each of the first shuffles once, and nothing else.
   claim @tally.beat == count_of(@trial.value, :beat, @tally.shuffles)
   claim @tally.tied == count_of(@trial.value, :tied, @tally.shuffles)
@@ -67,6 +67,18 @@ pub fn Scan.run_batch(edit self, batch: Int, watch: fn(Size, Lanes)) {
 pub proof fn turns_dont_matter(a: Scan, b: Scan) {
   require identical(a.trial, b.trial), a.rule == b.rule
   claim if a.verdict() is not none and b.verdict() is not none { a.tally == b.tally }
+}
+
+// A scan ends as it would without `confirm`, unless that's with a link in too few shuffles.
+pub proof fn confirm_only_delays_links(usual: Scan, confirmed: Scan) {
+  require identical(usual.trial, confirmed.trial)
+  require usual.rule == Rule { ..confirmed.rule, confirm: 1 }
+  require usual.verdict() is not none, confirmed.verdict() is not none
+  claim if usual.verdict() is some(:linked) and usual.tally.shuffles < confirmed.rule.confirm {
+    confirmed.tally.shuffles > usual.tally.shuffles
+  } else {
+    confirmed.verdict() == usual.verdict() and confirmed.tally == usual.tally
+  }
 }
 
 pub spec fn Scan.continues(self, start: Scan) -> Bool {

@@ -71,6 +71,10 @@ fn open_call(edit connection: Connection, workers: Workers) -> (Scan, Judging?)?
 fn run_to_verdict(edit connection: Connection, workers: Workers, start: Scan, judging: Judging?) {
   // The verdict and its counts follow from the scan alone, however long each turn had to wait.
   claim before replies.closing(verdict, tally) { start.ends_with(verdict, tally) }
+  claim before replies.closing(verdict, tally) {
+    verdict is not :linked or tally.shuffles >= start.rule.confirm
+  }
+
   claim if succeeds {
     any replies.closing(_, _) returned line {
       last Connection.send(_, bytes) returned _ and bytes == line
