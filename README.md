@@ -39,6 +39,7 @@ One connection carries one trait, as lines of UTF-8. Every line lists the plants
 | `seed` | a fresh one, which is reported | The same call and seed give the same reply. |
 | `alpha` | 0.05 | A trait is linked if its p-value is under this. That allows for all its markers, but not for your other traits. |
 | `budget` | 100000 | The most shuffles to run, up to 10000000. |
+| `confirm` | 1 | The fewest shuffles that a link is reported with (see below). It's a whole number, at most the call's `budget`. |
 | `min_lod` | 2 | The score that a peak needs to get a region. |
 | `dip` | 4 | The score has to fall by more than this between two peaks for them to be separate. It's a finite number, at least 1.5, and never changes the `verdict` line. |
 | `judge` | `peak` | With `regions`, every region is judged too (see below). It never changes the `verdict` line. |
@@ -60,9 +61,23 @@ A call can have 5,000 plants and 100,000 markers, up to 50 million plants × mar
 
 Of a verdict's `shuffles`, `beat` had some marker above the real peak, and `tied` equaled it exactly. Both count against a link. A verdict counts the shuffles up to the deciding one. They're worked out 16 at a time, and any past that one are never read, and aren't counted.
 
-`p_low` to `p_high` is a 99.9% range for the p-value, which stays valid though the scan stops early (Robbins's confidence sequence). The scan stops at the first shuffle that puts `alpha` outside it. So there's at most one chance in 1,000 of a `linked` or `hopeless` that endless shuffling would overturn.
+`p_low` to `p_high` is a 99.9% range for the p-value, which stays valid though the scan stops early (Robbins's confidence sequence). The scan stops at the first shuffle that puts `alpha` outside it, unless that's a link with fewer shuffles than `confirm`. So there's at most one chance in 1,000 of a `linked` or `hopeless` that endless shuffling would overturn.
 
 To cancel a call, close its connection. Closing only the sending side is fine.
+
+## Confirming a link
+
+A strong link stops at 242 shuffles, which can look like a bare pass. If a journal asks for 1,000:
+
+    $ examples/scan.sh 127.0.0.1:7400 examples/study.txt examples/root_depth.txt seed=42 confirm=1000
+    started trait=root_depth measured=195 missing=5 markers=44 skipped=0 seed=42 alpha=0.05 budget=100000
+    peak marker=c2m4 chromosome=2 position=40 lod=7.200
+    region marker=c2m4 chromosome=2 position=40 lod=7.200 from=30 to=50
+    verdict linked shuffles=1000 beat=0 tied=0 p_low=0 p_high=0.013721501
+
+With `confirm=N`, a trait that would be linked in fewer than N shuffles is shuffled on to N, in the same series, and gets the counts and range of p of all N. One that would be hopeless, or that needs N or more, stops where it would anyway. With `judge=regions` the same goes for each region, which counts as open until it's done. The reply doesn't repeat the setting, so publish it with your seed.
+
+The extra shuffles can take a link's support away, by putting `p_high` back over `alpha`. That's likeliest if it would have stopped only a little before N. It's then still open, and ends as any close case does: linked at the first shuffle from N on whose counts support that, hopeless as soon as they show that, even before N, or undecided if the budget runs out. So leave room in `budget` above N.
 
 ## Separate peaks
 
@@ -88,7 +103,7 @@ Scores alone can't settle whether two peaks are two genes. Genes that are close 
 
 So the region on chromosome 2 is linked, and there a plant with parent B's marker has roots about 3.45 deeper. The one on chromosome 1 could easily be luck.
 
-Every region is judged on the same shuffles as the trait. A shuffle beats a region if its highest score, at any marker on any chromosome, is above that of the region's marker, and ties if the two are exactly equal. Each region has the trait's stopping rule, `alpha` and `budget`, and counts the shuffles up to its own deciding one. Shuffling ends once the trait and every region are decided.
+Every region is judged on the same shuffles as the trait. A shuffle beats a region if its highest score, at any marker on any chromosome, is above that of the region's marker, and ties if the two are exactly equal. Each region has the trait's stopping rule, `alpha`, `budget` and `confirm`, and counts the shuffles up to its own deciding one. Shuffling ends once the trait and every region are decided.
 
 A `judged` line is sent at the end of the turn that decided it. The lines go by their `shuffles`, fewest first, and then in the regions' order. If an error ends the call, those that were sent stand, and there's no summary or verdict.
 
@@ -112,7 +127,8 @@ However many regions there are, a shuffle usually takes 10 to 40% longer than wi
 - **Counts.** A verdict's counts are the outcomes of the call's first shuffles, each counted once, up to the one that settled the verdict. The proof stops at the numbers that are handed over to be written as a line.
 - **Seeds.** Those shuffles are made from the call that was read on that connection and from a seed, which is the caller's if there is one, and from nothing else. They have only one possible verdict and set of counts, however the work was split into turns. This doesn't promise that a call gets its turns.
 - **Verdicts.** A trait is linked only if the share of shuffles that beat or tied its peak is under `alpha`, hopeless only if it's over, and undecided only once the budget is spent. No scan goes past its budget.
-- **Stopping.** A trait is never linked or hopeless while that share is within 2.5 standard errors of `alpha`. It always is once the count is off by more than 7 standard errors plus 16 shuffles. At the default `alpha`, a link takes over 100 shuffles, a peak that no shuffle reaches is linked by 1,600, and one that all of them reach is hopeless by 30. The exact stopping point between those bounds is only tested.
+- **Stopping.** A trait is never linked or hopeless while that share is within 2.5 standard errors of `alpha`. It always is once the count is off by more than 7 standard errors plus 16 shuffles, except that a link waits for `confirm`. At the default `alpha`, a link takes over 100 shuffles, a peak that no shuffle reaches is linked by 1,600 or by `confirm` if that's more, and one that all of them reach is hopeless by 30. The exact stopping point between those bounds is only tested.
+- **Confirm.** A call's `confirm` is the number on its `scan` line, or 1 if there's none. No trait or region is linked with fewer shuffles than that, and the counts that it's linked with pass the same test as without it. The proof stops at the numbers that are handed over to be written as lines. A trait that wouldn't be linked in fewer ends with the verdict and counts that it gets without `confirm`. That the same goes for a region is only tested.
 - **Peaks.** Given the scores of a chromosome's positions in map order, every separate peak that reaches `min_lod` gets exactly one span, and nothing else gets one. Each span contains its peak, and two share at most an end. Finding those scores, where exactly a span ends, and turning spans into `region` lines are only tested.
 - **Dip and judge.** Once two calls have been read, if they differ only in `dip`, `min_lod` or `judge`, one seed gives them the same shuffles and the same rule for stopping, and so the same verdict, with the same counts.
 - **Judged regions.** These take as given the order of the regions' scores, and where each shuffle's highest score lands among them. Finding those, and handing over each shuffle once, are only tested.
@@ -130,8 +146,8 @@ However many regions there are, a shuffle usually takes 10 to 40% longer than wi
 - Each position's best marker, the cuts, each region's ends, and the order of regions. They're compared with a plain model of the rules, on generated maps and on every curve of six positions with five levels of score.
 - Which region is the stronger, whether a shuffle beats or ties it, the order of `judged` lines, and the numbers in `progress` and `summary`. They're compared with a plain model that judges each region alone in exact fractions, including on scores that floats can't tell apart.
 - `effect` and `explained`, which are compared with the plain model in exact fractions, and how they're rounded.
-- That a published seed gives the counts that it gave before. The examples' counts are pinned.
-- The rest of reading a call (including each plant's plot and parents, the settings other than `seed`, and which calls are refused), and writing the reply (including the seed that it reports).
-- Taking turns, that a caller who hangs up frees the workers, that one who doesn't read holds up nobody, a full server, time limits, shutting down, and the largest sizes, including 50,000 peaks on one chromosome and 100,000 judged regions.
+- That a published seed gives the counts that it gave before, with no `confirm` or with `confirm=1`. The examples' counts are pinned.
+- The rest of reading a call (including each plant's plot and parents, the settings other than `seed` and `confirm`, and which calls are refused), and writing the reply (including the seed that it reports).
+- Taking turns, that a caller who hangs up frees the workers, that one who doesn't read holds up nobody, a full server, time limits, shutting down, and the largest sizes, including 50,000 peaks on one chromosome and 100,000 judged or confirmed regions.
 
 Overflow and indexes are checked at run time, and so is that every scaled measurement fits in 15 digits. A failed check ends only its own call, and so does running out of memory. The connection is then reset, with no `error` line. The proofs are about calls that pass those checks.
