@@ -120,22 +120,28 @@ However many regions there are, a shuffle usually takes 10 to 40% longer than wi
 
 ## What's proved
 
-- **Measurements.** Each plant gets the number in its own place on the `trait` line, and only `NA` is missing. All of a trait's numbers are multiplied by one scale, and rounded to whole ones. None comes out as zero unless it's under 1e-22 in size, or under 1e-14 of another.
-- **Missing measurements.** The plots that get shuffled hold every measured plant once, in its own plot, and no plant that wasn't measured. In a shuffle, a marker's sum is that of exactly its measured B plants.
+The proofs are about the numbers that the server works out. Writing them into the reply is only tested.
+
+- **Measurements.** Each plant gets the number in its own place on the `trait` line, and only `NA` is missing. A trait's numbers are all rounded at one decimal place, which keeps about 15 digits of the largest, or at most 22 places. None becomes zero unless it's under 1e-22 in size, or under 1e-14 of another. Everything below is about these rounded numbers. Rounding long decimals, such as means of three scores, can change the counts and even the verdict (see REVIEWS.md).
+- **Missing measurements.** The plots that get shuffled hold every measured plant once, in its own plot, and no plant that wasn't measured.
 - **Plots.** In every shuffle, the plants of a plot hold exactly that plot's measurements, in some order.
-- **Outcomes.** Whether a shuffle counts as beating or tying the peak follows from each scored marker's sum and that marker's limits, as if every sum were added up afresh. The proof stops at the limits, which are only tested.
-- **Counts.** A verdict's counts are the outcomes of the call's first shuffles, each counted once, up to the one that settled the verdict. The proof stops at the numbers that are handed over to be written as a line.
-- **Seeds.** Those shuffles are made from the call that was read on that connection and from a seed, which is the caller's if there is one, and from nothing else. They have only one possible verdict and set of counts, however the work was split into turns. This doesn't promise that a call gets its turns.
-- **Verdicts.** A trait is linked only if the share of shuffles that beat or tied its peak is under `alpha`, hopeless only if it's over, and undecided only once the budget is spent. No scan goes past its budget.
-- **Stopping.** A trait is never linked or hopeless while that share is within 2.5 standard errors of `alpha`. It always is once the count is off by more than 7 standard errors plus 16 shuffles, except that a link waits for `confirm`. At the default `alpha`, a link takes over 100 shuffles, a peak that no shuffle reaches is linked by 1,600 or by `confirm` if that's more, and one that all of them reach is hopeless by 30. The exact stopping point between those bounds is only tested.
-- **Confirm.** A call's `confirm` is the number on its `scan` line, or 1 if there's none. No trait or region is linked with fewer shuffles than that, and the counts that it's linked with pass the same test as without it. The proof stops at the numbers that are handed over to be written as lines. A trait that wouldn't be linked in fewer ends with the verdict and counts that it gets without `confirm`. That the same goes for a region is only tested.
-- **Peaks.** Given the scores of a chromosome's positions in map order, every separate peak that reaches `min_lod` gets exactly one span, and nothing else gets one. Each span contains its peak, and two share at most an end. Finding those scores, where exactly a span ends, and turning spans into `region` lines are only tested.
-- **Dip and judge.** Once two calls have been read, if they differ only in `dip`, `min_lod` or `judge`, one seed gives them the same shuffles and the same rule for stopping, and so the same verdict, with the same counts.
-- **Judged regions.** These take as given the order of the regions' scores, and where each shuffle's highest score lands among them. Finding those, and handing over each shuffle once, are only tested.
+- **Beating the peak.** For each marker that isn't skipped, a shuffle adds up exactly the measured B plants. It beats or ties the peak according to how those sums compare with the sums that each marker would need. Working out the needed sums is only tested.
+- **Counts.** A trait's verdict counts each of the call's shuffles once, from the first to the one that settled it.
+- **Seeds.** Those shuffles depend only on your own call and a seed, which is yours if you gave one. They give the trait only one possible verdict and set of counts, however the work was split into turns. This doesn't promise that a call gets its turns.
+- **Verdicts.** A trait is linked only if the share of shuffles that beat or tied its peak is under `alpha`, hopeless only if it's over, and undecided only once the budget is spent. No verdict counts more shuffles than the budget.
+- **Stopping.** A trait is never linked or hopeless while that share is within 2.5 standard errors of `alpha`. It always is once the count is further from what `alpha` predicts than 7 standard errors plus 16 shuffles, except that a link waits for `confirm`. The exact stopping point between those bounds is only tested. At the default `alpha` and `budget`, they mean that:
+  - A link takes over 100 shuffles.
+  - A peak that no shuffle reaches is linked by 1,600, or by `confirm` if that's more.
+  - A peak that every shuffle reaches is hopeless by 30.
+- **Confirm.** A call's `confirm` is the number on its `scan` line, or 1 if there's none. No trait is linked with fewer shuffles than that, and the counts that it's linked with pass the same test as without it. A trait that wouldn't be linked in fewer ends with the verdict and counts that it gets without `confirm`.
+- **Peaks.** Given the scores along a chromosome, every separate peak that reaches `min_lod` gets exactly one region, and nothing else gets one. Each region contains its peak, and two share at most an end. Finding those scores, where exactly a region ends, and gathering the regions into one list with their markers and positions are only tested.
+- **Dip and judge.** Once two calls have been read, if they differ only in `dip`, `min_lod` or `judge`, one seed gives their trait the same verdict, with the same counts.
+- **Judged regions.** Only the part that counts shuffles and decides each region is proved. What it's given is only tested: your settings, the order of the regions' scores, and how each shuffle in turn compares with them. So is that the call goes on until every region has its verdict and its one `judged` line.
   - A region is never linked while a stronger one isn't, nor hopeless while a weaker one isn't.
-  - Its counts are those of the first shuffles against its own score, each counted once. It's linked or hopeless only if the trait's stopping rule says so of those counts, and undecided only once the budget is spent.
-  - It's judged at the very shuffle that would decide it if it were alone. That part assumes that, after as many shuffles, fewer hits never undo a link and more never undo a hopeless verdict, which is only tested.
-  - A region's verdict never changes, and the judging isn't finished until each has one. A turn picks out for its lines just the regions that it decided, once each. Writing and sending the lines are only tested.
+  - It counts each of the first shuffles once, against its own score.
+  - It's linked or hopeless only if the stopping rule says so of those counts, and undecided only once the budget is spent. It's never linked with fewer shuffles than `confirm`. That `confirm` leaves the other regions as they were is only tested.
+  - It's judged at the very shuffle that would decide it if it were alone. That assumes that, for the same number of shuffles, having fewer that beat or tie never undoes a link, and having more never undoes a hopeless verdict, which is only tested.
+  - Once it has a verdict, that never changes.
 - **Workers.** No call reads from or writes to the network while it holds a worker.
 
 ## What's only tested
