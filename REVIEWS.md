@@ -46,3 +46,47 @@ I saw each of these. They may be deliberate, but they could hurt a user.
 ### What's called proved
 
 README.md said too much about judged regions. In a scratch copy, all 133 claims still proved with these three slips: the regions were given `confirm=1`, the call ended as soon as its trait was decided, and no region was picked for a `judged` line. The committed code does all three rightly, and README.md now says that they're only tested. It also says that the proofs are about the rounded measurements.
+
+## 2027-01-08, second review, at 61a8bd4
+
+### Bugs
+
+I found no new bug. Both bugs above are still open, and give the same replies.
+
+### For the owner to decide
+
+I saw each of these, worst first. They follow the written rules, but they could hurt a user.
+
+- **A second gene with a LOD of 4 or less is never a separate peak, however far it is from the first.** No score can fall by the default `dip` from there. README.md warns only of genes that are close together. This call gives one region, `s` from 0 to 50, and no word of `k`. With `dip=3`, or on another chromosome, `k` is `judged linked` 242/0/0, at LOD 3.666.
+
+      plots p p p p p p p p p p p p p p p p p p p p
+      marker s 1 0 AAAAAAAAAABBBBBBBBBB
+      marker z 1 50 ABABABABABABABABABAB
+      marker k 1 100 AAAAAABBBBBBBBBBBBBB
+      trait t 1 2 3 4 5 6 7 8 9 10 21 22 23 24 25 26 27 28 29 30
+      scan seed=1 judge=regions
+
+  I simulated 1,000 studies of 200 plants, with genes of 1 and 0.5 standard deviations 130 cM apart. In 569, the weaker gene's marker was linked when given a chromosome of its own. In 436 of those, no region came within 40 cM of it on the true map. `dip=2` gave a linked region near it in 358 of the 436.
+- **A missing plot written as `nan`, `N/A` or `"NA"` is taken for a real plot, which can make a false link.** Only a bare `NA` is refused, and `nan` is how Python prints a missing number. This call is `linked` 756/8/5. With `n n n n s s s s` in place of the `nan`s, it has `lod=0.000` and is hopeless.
+
+      plots n n n n s s s s nan nan nan nan nan nan nan nan
+      marker m 1 0 AABBAABBAAAABBBB
+      trait t 1 4 2 3 11 14 12 13 1 2 3 4 11 12 13 14
+      scan seed=1
+
+- **`examples/scan.sh` silently loses her settings if a file has its own `scan` line.** Add `scan seed=42` to the end of root_depth.txt, and run the script with `seed=7 confirm=1000`. It prints `seed=42` and `verdict linked shuffles=242`, and exits with 0. Given a saved root_depth call as the study and wilting.txt as the trait, it scans root_depth.
+- **One caller can keep everyone else out.** I sent 200 calls of 39 KB from one address, each a strong link in 5,000 plants with `confirm=10000000 budget=10000000`. They took all 188 places, and other calls got `error full`. At their pace over 90 s, they'd have held them for over an hour. The server was free 1.4 s after I hung up.
+- **Regions go by floats, which shows at exact edges.** Both cases are rare.
+  - A fall of exactly `dip` can split a region, though README.md says that it takes more. With one plot, `3 4 7 8 9 9 9 9`, and `AABBBBBB`, `ABAABAAA` and `AABBBBBB` along a chromosome, the fall is 4 × log10(40 ÷ 4) = 4, and there are two regions.
+  - With long decimals, the `peak` marker can lose its region to a slightly weaker one. Take one plot, `a` at 0 with 20 A's and then 20 B's, `b` at 10 with `AAAAAAAAAABAAAAAABAAABBBBBBBBBBBBBBBBBAB`, and `seed=1 judge=regions min_lod=0`. The trait is the thirds, as Python prints them, of `11 10 15 7 8 22 6 12 9 9 11 7 24 15 11 18 7 20 3 13 25 26 7 11 8 26 20 15 16 22 20 27 7 14 20 18 13 10 6 15`. The peak is `b` and undecided, while the only region is `a` and hopeless.
+
+### Tried, with no fault found
+
+- 8,486 judged calls of 255 to 5,000 plants, against a separate model in exact fractions, for up to 40 shuffles each. They had from one plot to over 1,000 of uneven sizes, up to 95% `NA`, rare markers, measurements at ±999,999,999,999,999, and seeds up to 2^64 − 1. The peak, the regions' order, `lod`, `effect`, `explained`, `beat` and `tied` all matched.
+- Whether the shuffles are fair. In 493 small studies, I got the exact p-value by listing every arrangement, and used it as `alpha`. The counts showed no bias, and one 99.9% range missed, which is within chance. Each call had no seed, and repeated exactly with the one that it reported.
+- 10,000 traits with no gene, whose plots differed in mean, spread, missing plants and share of parents. 4.4% were linked and 0.8% undecided. No fresh seed came twice, and the server's memory didn't grow.
+- An 11 MB reply read at 5 to 100 KB/s for up to 200 s, or after a pause of 50 s. Also a call sent at 20 KB/s, and a stray line sent while the reply lay unread. Every reply was whole.
+- Eleven shapes of large call, such as 100,000 markers that nearly all tie, on one worker. A small call beside them never waited over 0.6 s.
+- 100,000 regions kept open for 2 million shuffles (4 minutes, 83 MiB), and a judged call confirmed to the largest budget.
+- 600 callers at once, 256 workers, and only 64 file descriptors. Each caller got the reply that it gets alone, or `error full`.
+- Odd spellings of settings and positions, bad options, a port in use, and `scan.sh` with swapped, empty or missing files.
