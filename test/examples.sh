@@ -46,3 +46,12 @@ expect_verdict root_depth "linked shuffles=243 beat=0 tied=0" confirm=243
 scan_example root_depth confirm=242 | cmp - usual
 scan_example root_depth confirm=1 | cmp - usual
 expect_verdict wilting "hopeless shuffles=6 beat=4 tied=0" confirm=1000
+
+# Long decimals that aren't means are taken as written.
+awk '{ for (i = 3; i <= NF; i++) if ($i != "NA") $i = sprintf("%.17g", log($i)); print }' \
+  "$examples/root_depth.txt" >logarithms
+"$examples/scan.sh" "127.0.0.1:$PORT" "$examples/study.txt" logarithms \
+  seed=42 min_lod=1 judge=regions >reply
+grep -q '^judged hopeless marker=c1m9 .* effect=0.0460294 .* shuffles=161 beat=23 tied=0 ' reply
+grep -q '^judged linked marker=c2m4 .* shuffles=242 beat=0 tied=0 ' reply
+grep -q '^verdict linked shuffles=242 beat=0 tied=0 ' reply
