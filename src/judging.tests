@@ -63,7 +63,8 @@ fn model_lines(regions: [(Size, Ruling)], trait_shuffles: Int, turn: Int) -> Lis
   lines + ["summary shuffles={most} {totals.join(" ")}"]
 }
 
-fn expect_model_lines(plants: [model.Plant], seed: u64) {
+// `call` is these plants' call, up to its scan line.
+fn expect_model_lines(plants: [model.Plant], call: Str, seed: u64) {
   if not model.is_testable(plants) { return }
 
   var rng = random.new(seed)
@@ -76,7 +77,7 @@ fn expect_model_lines(plants: [model.Plant], seed: u64) {
   for confirm in [1, rng.between(1, rule.budget), rule.budget] {
     rule.confirm = confirm
     settings = "alpha={rule.alpha} budget={rule.budget} confirm={confirm} min_lod={min_lod}"
-    (markers, lines, scan) = judge("{model.call_text(plants, 1)}scan {settings}", seed, batches)
+    (markers, lines, scan) = judge("{call}scan {settings}", seed, batches)
     regions = markers.map(marker => {
       (marker, ruling_alone(scores[marker] else panic("a region is scored"), highest, rule))
     })
@@ -92,10 +93,24 @@ test "each region is judged as the plain model judges it alone, in the turn that
   seed: u64,
 ) {
   set_time_limit(120s)
-  expect_model_lines(model.field(field), seed)
+  plants = model.field(field)
+  expect_model_lines(plants, model.call_text(plants, 1), seed)
 }
 
 test "rounding never decides a region's counts" (field: u64, seed: u64) {
   set_time_limit(120s)
-  expect_model_lines(model.lopsided_field(field), seed)
+  plants = model.lopsided_field(field)
+  expect_model_lines(plants, model.call_text(plants, 1), seed)
+}
+
+test "means get the counts of the exact fractions, however they're written" (
+  field: u64,
+  spelling: model.Spelling,
+  seed: u64,
+) {
+  set_time_limit(120s)
+  plants = model.field_of_means(field)
+  power = if seed % 2 == 0 { 0 } else { Int(seed / 2 % 20) - 7 }
+  measured = model.trait_text(plants, mean => model.mean_text(mean, spelling, power))
+  expect_model_lines(plants, model.study_text(plants, 1) + measured, seed)
 }

@@ -59,6 +59,46 @@ pub fn lopsided_field(seed: u64) -> List<Plant> {
   })
 }
 
+// Any mean of up to ten whole numbers is a whole number of these parts.
+const parts_in_one = 2520
+
+// Makes a small field in which each plant has the mean of up to ten scores from 0 to 100. Its
+// measurements are exact, in `parts_in_one`. The scores are mostly close, which makes many ties.
+pub fn field_of_means(seed: u64) -> List<Plant> {
+  var rng = random.new(seed)
+  lowest = [0, 0, 9, 99, rng.below(100)][rng.below(5)]
+  highest = if rng.chance(0.8) { lowest + 1 } else { 100 }
+  most_scores = rng.between(1, 10)
+  fewest_scores = if rng.chance(0.5) { most_scores } else { rng.between(1, most_scores) }
+  field(seed).map(plant => {
+    scores = List.filled_by(rng.between(fewest_scores, most_scores), _ => {
+      rng.between(lowest, highest)
+    })
+
+    mean = scores.sum() * parts_in_one / scores.size
+    Plant { ..plant, measurement: plant.measurement.map(_ => mean) }
+  })
+}
+
+// The ways to write a mean to 15 or more significant digits.
+pub type Spelling = shortest_float | rounded_to_15 | cut_at_15 | rounded_to_16 | rounded_to_20
+
+// Writes a mean from `field_of_means`, times ten to this power.
+pub fn mean_text(mean: Int, spelling: Spelling, power: Int) -> Text {
+  (digits, rounding) = match spelling {
+    :shortest_float => return "{F64(mean) / F64(parts_in_one)}e{power}"
+    :rounded_to_15 => (15, parts_in_one / 2)
+    :cut_at_15 => (15, 0)
+    :rounded_to_16 => (16, parts_in_one / 2)
+    :rounded_to_20 => (20, parts_in_one / 2)
+  }
+
+  places = digits - [1, 10, 100].count(whole => mean >= whole * parts_in_one)
+  var shifted = i128(mean)
+  for _ in 0..places { shifted *= 10 }
+  "{(shifted + rounding) / parts_in_one}e{power - places}"
+}
+
 pub type Trait =
   | depth    // all different, and deeper in some plots than in others
   | wilting  // a score from 0 to 4
@@ -102,14 +142,22 @@ pub fn real_field(seed: u64, kind: Trait) -> List<Plant> {
 
 // Writes a field as the lines of a call, up to the scan line. Measurements go in tenths.
 pub fn call_text(plants: [Plant], per_chromosome: Int = markers_per_chromosome) -> Text {
+  study_text(plants, per_chromosome) + trait_text(plants, tenths => "{tenths}e-1")
+}
+
+pub fn study_text(plants: [Plant], per_chromosome: Int) -> Text {
   var text = "plots {plants.map(plant => "{plant.plot}").join(" ")}\n"
   for marker in 0..plants[0].parents.size {
     parents = plants.map(plant => if plant.parents[marker] == 0 { "A" } else { "B" }).join("")
     text.add("marker m{marker} {1 + marker / per_chromosome} {marker} {parents}\n")
   }
 
-  words = plants.map(plant => plant.measurement.map(tenths => "{tenths}e-1") else "NA")
-  text + "trait t {words.join(" ")}\n"
+  text
+}
+
+pub fn trait_text(plants: [Plant], write: fn(Int) -> Text) -> Text {
+  words = plants.map(plant => plant.measurement.map(number => write(number)) else "NA")
+  "trait t {words.join(" ")}\n"
 }
 
 // Returns each plot's measured plants, in the order of the plots' first measured plants.
