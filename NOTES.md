@@ -11,11 +11,12 @@
 5. Shuffling stops as soon as my trait is decided, along with every region if I asked to have them judged, and its turns go to the calls that are still uncertain. The one exception is a link that I asked to `confirm`, which is shuffled on.
 6. I'm never told "linked" or "hopeless" unless the counts support it. If the budget runs out first, I'm told "undecided".
 7. Every separate peak that reaches `min_lod` gets exactly one region, which contains it. Two regions share at most an end.
-8. `dip` and `judge` never change my `verdict` line, and a seed that I've published gives the counts that it gave before.
+8. `dip` and `judge` never change my `verdict` line, and a seed that I've published gives the counts that it gave before. The one exception is the ties of means, in rule 13.
 9. A region is never linked while a stronger one isn't, nor hopeless while a weaker one isn't.
 10. With `judge=regions`, every region gets exactly one `judged` line, with exact counts that don't depend on which other regions there are, or on how busy the server is.
 11. With `confirm=N`, no line says `linked` with fewer than N shuffles.
 12. Without `confirm`, or with `confirm=1`, my reply is exactly what it was before there was such a setting.
+13. Means of up to ten whole-number scores from 0 to 100, sent with 15 or more significant digits, get the verdict and counts of the exact fractions, for my trait and each judged region.
 
 ## Other rules
 - A shuffle that exactly equals the real peak is counted as `tied`, apart from those that `beat` it. Both count against a link.
@@ -29,8 +30,8 @@
 - Judging compares exact scores, so two regions whose LODs are the same float can get different counts. In rule 9, the stronger is the one with the higher exact score.
 - A `judged` line is sent at the end of the turn that decided it. They go by their `shuffles`, and then in the regions' order. The `verdict` line waits for the last region, so a call that an error ends has no summary or verdict, even if its trait was decided.
 - In `progress` and `summary`, `shuffles` is the most that the trait or any region has counted. `open` counts only regions, so it's 0 while the trait alone is open.
-- `effect` and `explained` are worked out exactly from the measurements as they're rounded below, and then rounded once, with halves away from zero.
-- A trait's measurements are rounded at the 15th digit of its largest one, and to at most 22 places, so one that's under about 1e-15 of the largest becomes zero without a word. The peak and the shuffles are compared exactly from there. A trait is refused if all its measurements are under 1e-15 in size and one has more than 22 places.
+- `effect` and `explained` are worked out exactly from the measurements as they're rounded below, or from the exact means, and then rounded once, with halves away from zero.
+- A trait's measurements are rounded at the 15th digit of its largest one, and to at most 22 places, so one that's under about 1e-15 of the largest becomes zero without a word. If they're all means in full, as README.md defines them, they're then taken as the exact fractions. The peak and the shuffles are compared exactly from there. A trait is refused if all its measurements are under 1e-15 in size and one has more than 22 places.
 - A LOD is n/2 × log10(variation within plots ÷ what the marker leaves of it), where n is the measured plants, less one for each of their plots after the first. A marker that leaves nothing has a LOD of `Infinity`.
 - If markers tie for the `peak` line, it names the one that was sent first.
 - A position's score is that of its best scored marker, the first sent if they tie. A position with only skipped markers is passed over. One position outranks another on its chromosome if its score is higher, or is equal and it's the lower position.

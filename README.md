@@ -31,7 +31,7 @@ One connection carries one trait, as lines of UTF-8. Every line lists the plants
 
 - `plots` comes first, and gives each plant's plot.
 - `marker NAME CHROMOSOME POSITION PARENTS` has an `A` or a `B` for each plant. Any order works, and map order is fastest.
-- `trait NAME ...` has a number for each plant, or `NA` if it wasn't measured.
+- `trait NAME ...` has a number for each plant, or `NA` if it wasn't measured. If the numbers are means, send all their digits (see below).
 - `scan` comes last, with any of the settings below. Blank lines, and lines that start with `#`, are skipped.
 
 | Setting | Default | Meaning |
@@ -64,6 +64,18 @@ Of a verdict's `shuffles`, `beat` had some marker above the real peak, and `tied
 `p_low` to `p_high` is a 99.9% range for the p-value, which stays valid though the scan stops early (Robbins's confidence sequence). The scan stops at the first shuffle that puts `alpha` outside it, unless that's a link with fewer shuffles than `confirm`. So there's at most one chance in 1,000 of a `linked` or `hopeless` that endless shuffling would overturn.
 
 To cancel a call, close its connection. Closing only the sending side is fine.
+
+## Means
+
+**Send totals, or means with all their digits.** A mean that you've cut shorter, such as `0.33` or `0.3333333333`, is taken as written. Since 0.33 + 0.33 isn't 0.67, shuffles that should tie the peak can then fall just under it, and give you a false link. Totals will do if every plant has the same number of scores.
+
+Means of up to ten whole-number scores from 0 to 100, written to 15 or more significant digits, get the verdict and counts of the exact fractions, for the trait and for each judged region. Plants can have different numbers of scores.
+
+The rule is that any such mean is a whole number of 2,520ths. If every measurement is less than one in its 15th digit away from a whole number of 2,520ths of the largest one's third digit, those fractions are used. You can move the decimal point, so long as the largest is at least 1e-8. The limits are:
+
+- It's all or nothing. One measurement that doesn't fit, such as a mean of 11 scores or one with only 14 digits, leaves the whole trait as written.
+- A trait is never changed if it's all whole numbers, or spans at most 12 digits when lined up at the decimal point.
+- Other long decimals, such as logarithms, are rounded at the 15th digit of the largest. That can break a tie, and so can moving their decimal point.
 
 ## Confirming a link
 
@@ -122,7 +134,8 @@ However many regions there are, a shuffle usually takes 10 to 40% longer than wi
 
 The proofs are about the numbers that the server works out. Writing them into the reply is only tested.
 
-- **Measurements.** Each plant gets the number in its own place on the `trait` line, and only `NA` is missing. A trait's numbers are all rounded at one decimal place, which keeps about 15 digits of the largest, or at most 22 places. None becomes zero unless it's under 1e-22 in size, or under 1e-14 of another. Everything below is about these rounded numbers. Rounding long decimals, such as means of three scores, can change the counts and even the verdict (see REVIEWS.md).
+- **Measurements.** Each plant gets the number in its own place on the `trait` line, and only `NA` is missing. A trait's numbers are all rounded at one decimal place, which keeps about 15 digits of the largest, or at most 22 places. None becomes zero unless it's under 1e-22 in size, or under 1e-14 of another.
+- **Means.** Taking a trait as means moves each rounded number by less than one in that last place, and makes none of them zero. It never happens to whole numbers, or if the last three of the 15 digits are unused. Digits that are that close to a mean of up to ten scores are turned into exactly that mean. That a whole trait of means is recognized is only tested. Everything below is about the numbers that come out of these two steps.
 - **Missing measurements.** The plots that get shuffled hold every measured plant once, in its own plot, and no plant that wasn't measured.
 - **Plots.** In every shuffle, the plants of a plot hold exactly that plot's measurements, in some order.
 - **Beating the peak.** For each marker that isn't skipped, a shuffle adds up exactly the measured B plants. It beats or ties the peak according to how those sums compare with the sums that each marker would need. Working out the needed sums is only tested.
@@ -147,7 +160,8 @@ The proofs are about the numbers that the server works out. Writing them into th
 ## What's only tested
 
 - The scores, which markers are skipped, the peak, and each marker's limits, which are the sums at which it would tie or beat the peak. Scores and outcomes are compared with a plain model in exact fractions, in small fields and in ones of 200 to 400 plants and 200 to 300 markers on several chromosomes.
-- That a shuffle makes every arrangement equally likely, and that moving a trait's decimal point changes no reply.
+- That a shuffle makes every arrangement equally likely, and that moving the decimal point of a trait of short decimals changes no count.
+- That means in full get the counts of the exact fractions. The trait and its regions are compared with the plain model, on means of one to ten scores that are written in five ways, with and without their decimal point moved.
 - The exact stopping point, which takes logarithms. It's compared with exact arithmetic for up to 2,000 shuffles, and with 50-digit answers at a few sizes up to the largest budget. The one chance in 1,000 and the range of p-values are tested too.
 - Each position's best marker, the cuts, each region's ends, and the order of regions. They're compared with a plain model of the rules, on generated maps and on every curve of six positions with five levels of score.
 - Which region is the stronger, whether a shuffle beats or ties it, the order of `judged` lines, and the numbers in `progress` and `summary`. They're compared with a plain model that judges each region alone in exact fractions, including on scores that floats can't tell apart.

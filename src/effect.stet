@@ -1,5 +1,4 @@
 // Says what a marker does to the trait.
-import big { Integer }
 import ./fraction { Fraction }
 import ./score { Score, Scorer }
 
@@ -9,10 +8,10 @@ pub data Effect {
 }
 
 // `unit` is the value that a measurement of 1 became.
-pub fn Effect.new(scorer: Scorer, score: Score, unit: Integer) -> Effect {
+pub fn Effect.new(scorer: Scorer, score: Score, unit: Fraction) -> Effect {
   // A plot adds its weight to the balance, and its weighted difference of means to the gap.
   Effect {
-    difference: Fraction { top: score.gap, bottom: score.balance.mul(unit) },
+    difference: Fraction { top: score.gap.mul(unit.bottom), bottom: score.balance.mul(unit.top) },
     explained: Fraction {
       top: score.gap.pow(2).mul_int(100),
       bottom: scorer.variation.mul(score.balance),

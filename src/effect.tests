@@ -1,3 +1,4 @@
+import big { Integer }
 import ./measurements
 import ./model
 import ./samples { parse }
@@ -52,4 +53,12 @@ test "an effect keeps its digits in the largest and the smallest units" {
   [some(effect)] =
     effects_in("plots n n\nmarker m 1 0 AB\ntrait t {values}") else panic("it's scored")
   expect effect.difference.to_significant(6) == difference
+}
+
+test "an effect of means is exact, and in the trait's own unit" {
+  (power, difference) = each((0, "0.666666666666666667"), (13, "6666666666666.66667"))
+  values = "0.3333333333333333e{power} 1e{power}"
+  [some(effect)] =
+    effects_in("plots n n\nmarker m 1 0 AB\ntrait t {values}") else panic("it's scored")
+  expect effect.difference.to_significant(18) == difference
 }

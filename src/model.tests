@@ -71,9 +71,8 @@ pub fn field_of_means(seed: u64) -> List<Plant> {
   most_scores = rng.between(1, 10)
   fewest_scores = if rng.chance(0.5) { most_scores } else { rng.between(1, most_scores) }
   field(seed).map(plant => {
-    scores = List.filled_by(rng.between(fewest_scores, most_scores), _ => {
-      rng.between(lowest, highest)
-    })
+    scores =
+      List.filled_by(rng.between(fewest_scores, most_scores), _ => { rng.between(lowest, highest) })
 
     mean = scores.sum() * parts_in_one / scores.size
     Plant { ..plant, measurement: plant.measurement.map(_ => mean) }
