@@ -565,3 +565,22 @@ test "a region of means gets the counts of the exact fractions" with scenarios {
     ]
   })
 }
+
+// Half of the plants have this plot. The marker looks linked only if they really did share one.
+fn scan_with_plot(name: Str) -> List<Text> {
+  rest = "marker m 1 0 AABBAABBAAAABBBB\ntrait t 1 4 2 3 11 14 12 13 1 2 3 4 11 12 13 14"
+  call("a", "plots n n n n s s s s{" {name}".repeat(8)}\n{rest}\nscan seed=1\n")
+}
+
+test "a plot that's marked as missing is refused, and one with a name like it isn't"
+    with scenarios {
+  with_server(() => {
+    for name in ["nan", "N/A", "NULL", `"NA"`, "'nan'", `""`, "."] {
+      expect scan_with_plot(name) == ["error bad_request line 1: a plant's plot can't be {name}"]
+    }
+
+    for name in ["nanjing", "NA1", "0", "süd", "北"] {
+      expect rulings_in(scan_with_plot(name)) == ["verdict linked shuffles=756 beat=8 tied=5"]
+    }
+  })
+}
