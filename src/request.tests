@@ -52,6 +52,24 @@ test "a bad study is refused with the reason" {
     == "a name has to be printable, and at most 64 bytes"
 }
 
+test "a missing plot is refused in any letter case, bare or quoted" (capitals: u8, plant: u8) {
+  for word in ["na", "n/a", "#n/a", "<na>", "nan", "none", "null", ".", "-", "?"] {
+    var spelled = ""
+    for at, letter in word.char_list() {
+      spelled.push_char(if (capitals >> at) % 2 == 1 { letter.upper_ascii() } else { letter })
+    }
+
+    for name in [spelled, "'{spelled}'", "\"{spelled}\"", "''", `""`] {
+      expect refusal("plots {"n ".repeat(plant)}{name} s") == "a plant's plot can't be {name}"
+    }
+
+    for name in ["{spelled}1", "'{spelled}", "'{spelled}\"", "''{spelled}''", "'n'", "'"] {
+      call = "plots {name} n\nmarker {spelled} {spelled} 0 AB\ntrait {spelled} 1 2\nscan"
+      expect parse(call).study.plot_of == [name, "n"]
+    }
+  }
+}
+
 test "a bad marker is refused with the reason" {
   expect refusal("plots n n\nmarker m 1 AB") == "expected marker NAME CHROMOSOME POSITION PARENTS"
   expect refusal("plots n n\nmarker m 1 0 ABA") == "got 3 parents for 2 plants"

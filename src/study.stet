@@ -1,5 +1,6 @@
 // What is known about the plants before any trait is measured: their plots and their markers.
 import bitset { BitSet }
+import ./names { PlotName }
 
 pub const max_plants = 5_000
 pub const max_markers = 100_000
@@ -16,7 +17,7 @@ pub data Marker {
 }
 
 pub type Study {
-  pub readonly plot_of: List<Text>,  // each plant's plot
+  pub readonly plot_of: List<PlotName>,  // each plant's plot
   pub readonly markers: List<Marker> = [],
   marker_names: Set<Text> = Set(),
 } where 1 <= plot_of.size <= max_plants
@@ -24,7 +25,7 @@ pub type Study {
 // What's wrong with a caller's data, in words for the caller.
 pub data Invalid { reason: Text }
 
-pub fn Study.new(take plot_of: List<Text>) -> Study {
+pub fn Study.new(take plot_of: List<PlotName>) -> Study {
   if not (1 <= plot_of.size <= max_plants) {
     fail Invalid { reason: "a study has 1 to {max_plants} plants" }
   }
