@@ -17,6 +17,7 @@
 11. With `confirm=N`, no line says `linked` with fewer than N shuffles.
 12. Without `confirm`, or with `confirm=1`, my reply is exactly what it was before there was such a setting.
 13. Means of up to ten whole-number scores from 0 to 100, sent with 15 or more significant digits, get the verdict and counts of the exact fractions, for my trait and each judged region.
+14. A plot that's marked as missing, in any of the ways that README.md lists, is refused, and never scanned.
 
 ## Other rules
 - A shuffle that exactly equals the real peak is counted as `tied`, apart from those that `beat` it. Both count against a link.
@@ -41,7 +42,7 @@
 - Regions are worked out from LODs as 64-bit floats, and not from the three places that the reply shows.
 - A trait is `untestable`, and gets no verdict, if no plot has two different measurements or every marker is skipped.
 - Shuffle number i, from 0, uses `random.stream(seed, i)`, and takes the plots in the order of their first measured plants. Changing that would change the counts of seeds that people have published.
-- A name is printable and at most 64 bytes, markers' names are unique, and a plot can't be `NA`. A line is at most 512 KiB.
+- A name is printable and at most 64 bytes, and markers' names are unique. A line is at most 512 KiB.
 - The first bad line ends a call, and lines after `scan` are ignored. A call has 10 minutes to arrive, with no silence over a minute.
 - A caller who leaves a reply unread gets no more turns once the network's buffers fill, and is dropped without a verdict a minute later.
 - The server takes as many calls as fit in half of its memory at 64 MiB each, or fewer if it's short of file descriptors. The next is told `error full`, unless it can take the place of a caller who hasn't begun after 5 s, or is sending under 16 KB a minute.

@@ -29,7 +29,7 @@ One connection carries one trait, as lines of UTF-8. Every line lists the plants
     trait root_depth 31.2 NA 38.0 24.9 30.1 29.4
     scan seed=42
 
-- `plots` comes first, and gives each plant's plot.
+- `plots` comes first, and gives each plant's plot. Leave out a plant whose plot you don't know. A plot is refused if it's `NA`, `N/A`, `#N/A`, `<NA>`, `NaN`, `None`, `null`, `.`, `-` or `?`, in any letter case, bare or inside one pair of single or double quotes, or if it's empty quotes.
 - `marker NAME CHROMOSOME POSITION PARENTS` has an `A` or a `B` for each plant. Any order works, and map order is fastest.
 - `trait NAME ...` has a number for each plant, or `NA` if it wasn't measured. If the numbers are means, send all their digits (see below).
 - `scan` comes last, with any of the settings below. Blank lines, and lines that start with `#`, are skipped.

@@ -8,7 +8,7 @@ const missing_words: List<Text> = [
 ]
 
 // Returns true if this is how some program writes a value that's missing.
-pub fn means_missing(word: Str) -> Bool {
+fn means_missing(word: Str) -> Bool {
   bare = inside(word, `"`) else inside(word, "'") else word
   missing_words.any(missing => bare.equals_no_case_ascii(missing))
 }

@@ -1,5 +1,6 @@
 // Reads the lines of a call. README.md describes them.
 import ./measurements { Plot, Reading }
+import ./names { PlotName }
 import ./peaks { Dip }
 import ./study { Invalid, Study }
 import ./verdict { Alpha, Budget, Probability, Rule, max_budget }
@@ -80,10 +81,7 @@ pub fn Reader.add_line(edit self, bytes: [u8]) -> Request? uses nothing {
 
 fn Reader.add_plots(edit self, words: [Str]) {
   if @study is not none { fail Invalid { reason: "the plots were already sent" } }
-
-  // Otherwise all the plants whose plot is unknown would be shuffled as if they shared one.
-  if words.has("NA") { fail Invalid { reason: "a plant's plot can't be NA" } }
-  @study = Study(words.map(word => parse_name(word)))
+  @study = Study(words.map(word => parse_plot(word)))
 }
 
 fn Reader.add_marker(edit self, words: [Str]) {
@@ -212,6 +210,10 @@ fn parse_name(word: Str) -> Text {
   }
 
   word
+}
+
+fn parse_plot(word: Str) -> PlotName {
+  PlotName.of(parse_name(word)) else fail Invalid { reason: "a plant's plot can't be {word}" }
 }
 
 fn parse_reading(word: Str) -> Reading? {
