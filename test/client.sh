@@ -39,3 +39,16 @@ done
 
 if scan missing.txt "$examples/wilting.txt" >reply; then fail "a missing file passed"; fi
 [ ! -s reply ] || fail "a call was made without its study"
+
+# Takes the file that has a scan line of its own, and then the study and the trait.
+expect_stop_at() {
+  status=0
+  scan "$2" "$3" confirm=1000 >reply 2>complaint || status=$?
+  [[ $status == 2 && ! -s reply ]] || fail "$1 ended with $status, and got: $(cat reply)"
+  grep -qF "$1" complaint || fail "$1 wasn't named in: $(cat complaint)"
+}
+
+{ awk 1 "$examples/root_depth.txt"; echo "scan seed=7"; } >own_scan
+awk 1 "$examples/study.txt" own_scan >saved_call
+expect_stop_at own_scan "$examples/study.txt" own_scan
+expect_stop_at saved_call saved_call "$examples/wilting.txt"
