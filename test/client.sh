@@ -52,3 +52,31 @@ expect_stop_at() {
 awk 1 "$examples/study.txt" own_scan >saved_call
 expect_stop_at own_scan "$examples/study.txt" own_scan
 expect_stop_at saved_call saved_call "$examples/wilting.txt"
+
+# A pipe can be read only once, and a file may get refused long before its scan line.
+scan <(cat "$examples/study.txt") <(cat "$examples/wilting.txt") | cmp - usual
+expect_stop_at /dev/fd/7 /dev/fd/7 "$examples/wilting.txt" 7< <(cat saved_call)
+expect_stop_at /dev/fd/7 "$examples/study.txt" /dev/fd/7 7< <(cat saved_call)
+{ printf '#%20000000s\n' ''; echo scan; } >refused_first
+expect_stop_at refused_first refused_first "$examples/wilting.txt"
+
+# Only a scan line gets this answer, of those that are tried below.
+server_reads_as_scan() {
+  exec 3<>"/dev/tcp/127.0.0.1/$PORT"
+  printf '%b\nend\n' "$1" >&3
+  [[ $(cat <&3) == "error bad_request line 1: send the plots first" ]]
+}
+
+# The script stops at just the lines that the server itself reads as a scan line.
+mark='\xef\xbb\xbf'
+for start in '' ' ' '\t\f\r ' '\v' '#' '# ' 'x ' '\xc2\xa0' "$mark" "$mark\t" " $mark" "$mark$mark"; do
+  for rest in scan 'scan\r' 'scan seed=7' 'scan\tseed=7' 'scan\f' 'scan\v' scanner Scan; do
+    { awk 1 "$examples/wilting.txt"; printf '%b' "$start$rest"; } >odd_line
+    if server_reads_as_scan "$start$rest"; then
+      expect_stop_at odd_line "$examples/study.txt" odd_line
+    else
+      scan "$examples/study.txt" odd_line >reply || [ $? = 1 ] || fail "it stopped at $start$rest"
+      cmp -s reply usual || grep -q '^error bad_request' reply || fail "$start$rest changed the call"
+    fi
+  done
+done
