@@ -44,6 +44,7 @@
 - Shuffle number i, from 0, uses `random.stream(seed, i)`, and takes the plots in the order of their first measured plants. Changing that would change the counts of seeds that people have published.
 - A name is printable and at most 64 bytes, and markers' names are unique. A line is at most 512 KiB.
 - The first bad line ends a call, and lines after `scan` are ignored. A call has 10 minutes to arrive, with no silence over a minute.
+- `examples/scan.sh` looks for a `scan` line in a file before it connects, and in a pipe as it sends it. So if the server cuts a long pipe off before its `scan` line, the script prints that error and exits with 1.
 - A caller who leaves a reply unread gets no more turns once the network's buffers fill, and is dropped without a verdict a minute later.
 - The server takes as many calls as fit in half of its memory at 64 MiB each, or fewer if it's short of file descriptors. The next is told `error full`, unless it can take the place of a caller who hasn't begun after 5 s, or is sending under 16 KB a minute.
 - A shutdown ends each open call after its current turn, with an error in place of a verdict that its seed wouldn't repeat. It waits up to 10 s for a call that's still arriving.

@@ -19,6 +19,8 @@ In another terminal, scan a made-up trial:
 
 With that seed, `examples/wilting.txt` is hopeless after 6 shuffles, and `examples/leaf_rolling.txt` is so close that it gets all 100,000.
 
+The script writes the `scan` line from your settings. If either file has one of its own, it prints no reply, names that file on standard error, and exits with 2.
+
 ## A call
 
 One connection carries one trait, as lines of UTF-8. Every line lists the plants in the same order.
