@@ -584,3 +584,14 @@ test "a plot that's marked as missing is refused, and one with a name like it is
     }
   })
 }
+
+test "an invisible character can't make a new plot" with scenarios {
+  with_server(() => {
+    rest = "p p p p p p p\nmarker m 1 0 AAAABBBB\ntrait t 9 2 3 4 5 6 7 8\nscan seed=1\n"
+    expect call("a", "plots p {rest}")[1] == "peak marker=m chromosome=1 position=0 lod=0.367"
+    for (hidden, code) in [("\u{a0}", "U+00A0"), ("\u{200b}", "U+200B")] {
+      expect call("a", "plots p{hidden} {rest}")
+        == ["error bad_request line 1: a name can't hold the invisible character {code}"]
+    }
+  })
+}
