@@ -1,7 +1,17 @@
 // What a caller may call things.
 
+// Otherwise two names that look the same could be different plots or chromosomes.
+pub type Name = Text where first_invisible(it) is none
+
 // Otherwise all the plants whose plot is unknown would be shuffled as if they shared one.
-pub type PlotName = Text where not means_missing(it)
+pub type PlotName = Name where not means_missing(it)
+
+pub fn first_invisible(word: Str) -> Char? { word.chars.first_where(char => is_invisible(char)) }
+
+fn is_invisible(char: Char) -> Bool {
+  char.is_space()
+    or Int(char) is 0xad | 0x200b..=0x200f | 0x202a..=0x202e | 0x2060..=0x2069 | 0xfeff
+}
 
 const missing_words: List<Text> = [
   "", "NA", "N/A", "#N/A", "<NA>", "NaN", "None", "null", ".", "-", "?",

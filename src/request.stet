@@ -1,6 +1,6 @@
 // Reads the lines of a call. README.md describes them.
 import ./measurements { Plot, Reading }
-import ./names { PlotName }
+import ./names { Name, PlotName }
 import ./peaks { Dip }
 import ./study { Invalid, Study }
 import ./verdict { Alpha, Budget, Probability, Rule, max_budget }
@@ -11,7 +11,7 @@ const bad_confirm = "confirm has to be a whole number from 1 to the budget"
 // A whole call, ready to scan.
 pub data Request { study: Study, measured: Trait, settings: Settings }
 
-pub data Trait { name: Text, readings: List<Reading?> }
+pub data Trait { name: Name, readings: List<Reading?> }
 
 // Whether only the highest peak gets a verdict, or every region too.
 pub type Judge = peak | regions

@@ -1,6 +1,6 @@
 // What is known about the plants before any trait is measured: their plots and their markers.
 import bitset { BitSet }
-import ./names { PlotName }
+import ./names { Name, PlotName }
 
 pub const max_plants = 5_000
 pub const max_markers = 100_000
@@ -10,8 +10,8 @@ pub const max_genotypes = 50_000_000  // plants times markers
 pub type Plant = Int where 0 <= it < max_plants
 
 pub data Marker {
-  name: Text,
-  chromosome: Text,
+  name: Name,
+  chromosome: Name,
   position: F64,
   from_b: BitSet,  // The plants that inherited it from parent B. The others have it from A.
 }
