@@ -17,7 +17,7 @@
 11. With `confirm=N`, no line says `linked` with fewer than N shuffles.
 12. Without `confirm`, or with `confirm=1`, my reply is exactly what it was before there was such a setting.
 13. Means of up to ten whole-number scores from 0 to 100, sent with 15 or more significant digits, get the verdict and counts of the exact fractions, for my trait and each judged region.
-14. A plot that's marked as missing, in any of the ways that README.md lists, is refused, and never scanned.
+14. A plot that's marked as missing, in any of the ways that README.md lists, is refused, and never scanned. So is a name with one of the invisible characters that it lists.
 
 ## Other rules
 - A shuffle that exactly equals the real peak is counted as `tied`, apart from those that `beat` it. Both count against a link.

@@ -36,6 +36,8 @@ One connection carries one trait, as lines of UTF-8. Every line lists the plants
 - `trait NAME ...` has a number for each plant, or `NA` if it wasn't measured. If the numbers are means, send all their digits (see below).
 - `scan` comes last, with any of the settings below. Blank lines, and lines that start with `#`, are skipped.
 
+A name of a plot, marker, chromosome or trait can have accented and other non-English letters. It's refused if it holds any Unicode space, U+00AD, U+200B to U+200F, U+202A to U+202E, U+2060 to U+2069 or U+FEFF, and the error gives that character's code.
+
 | Setting | Default | Meaning |
 |-|-|-|
 | `seed` | a fresh one, which is reported | The same call and seed give the same reply. |

@@ -1,6 +1,6 @@
 // Reads the lines of a call. README.md describes them.
 import ./measurements { Plot, Reading }
-import ./names { Name, PlotName }
+import ./names { Name, PlotName, first_invisible }
 import ./peaks { Dip }
 import ./study { Invalid, Study }
 import ./verdict { Alpha, Budget, Probability, Rule, max_budget }
@@ -86,8 +86,11 @@ fn Reader.add_plots(edit self, words: [Str]) {
 
 fn Reader.add_marker(edit self, words: [Str]) {
   edit study = @study else fail Invalid { reason: "send the plots first" }
-  [name, chromosome, place, parents] = words
-    else fail Invalid { reason: "expected marker NAME CHROMOSOME POSITION PARENTS" }
+  [name, chromosome, place, parents] = words else {
+    for word in words.first_items(2) { _ = parse_visible(word) }  // One may have joined two words.
+    fail Invalid { reason: "expected marker NAME CHROMOSOME POSITION PARENTS" }
+  }
+
   position = parse_number(place) else fail Invalid { reason: "a position has to be a number" }
   study.add_marker(parse_name(name), parse_name(chromosome), position, parents)
 }
@@ -97,7 +100,8 @@ fn Reader.add_trait(edit self, words: [Str]) {
 
   study = @study else fail Invalid { reason: "send the plots first" }
   if @measured is not none { fail Invalid { reason: "a call has only one trait" } }
-  name = words.first() else fail Invalid { reason: "expected trait NAME MEASUREMENT..." }
+  name =
+    parse_name(words.first() else fail Invalid { reason: "expected trait NAME MEASUREMENT..." })
   readings = words[1..].map(word => parse_reading(word))
   if readings.size != study.plant_count() {
     fail Invalid { reason: "got {readings.size} measurements for {study.plant_count()} plants" }
@@ -109,7 +113,7 @@ fn Reader.add_trait(edit self, words: [Str]) {
     }
   }
 
-  @measured = Trait { name: parse_name(name), readings }
+  @measured = Trait { name, readings }
 }
 
 // Each plant gets the word in its own position.
@@ -204,12 +208,20 @@ fn parse_budget(word: Str) -> Budget? { Budget.of(try word.to_int()) }
 fn parse_dip(word: Str) -> Dip? { Dip.of(try parse_number(word)) }
 
 // Names come back in the replies, so they mustn't hold anything that could pass for a line break.
-fn parse_name(word: Str) -> Text {
+fn parse_name(word: Str) -> Name {
+  name = parse_visible(word)
   if word.size > max_name_size or word.chars.any(char => char.is_unsafe_to_print()) {
     fail Invalid { reason: "a name has to be printable, and at most {max_name_size} bytes" }
   }
 
-  word
+  name
+}
+
+fn parse_visible(word: Str) -> Name {
+  if Name.of(word) is some(name) { return name }
+  char = first_invisible(word) else panic("nothing else keeps a word from being a Name")
+  code = Int(char).hex(4).upper_ascii()
+  fail Invalid { reason: "a name can't hold the invisible character U+{code}" }
 }
 
 fn parse_plot(word: Str) -> PlotName {

@@ -36,7 +36,13 @@ pub fn Study.new(take plot_of: List<PlotName>) -> Study {
 pub fn Study.plant_count(self) -> Size { @plot_of.size }
 
 // `parents` has an A or a B for each plant.
-pub fn Study.add_marker(edit self, name: Str, chromosome: Str, position: F64, parents: Str) {
+pub fn Study.add_marker(
+  edit self,
+  take name: Name,
+  take chromosome: Name,
+  position: F64,
+  parents: Str,
+) {
   from_b = plants_from_b(parents)
   if parents.size != @plant_count() {
     fail Invalid { reason: "got {parents.size} parents for {@plant_count()} plants" }
