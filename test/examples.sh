@@ -55,3 +55,7 @@ awk '{ for (i = 3; i <= NF; i++) if ($i != "NA") $i = sprintf("%.17g", log($i));
 grep -q '^judged hopeless marker=c1m9 .* effect=0.0460294 .* shuffles=161 beat=23 tied=0 ' reply
 grep -q '^judged linked marker=c2m4 .* shuffles=242 beat=0 tied=0 ' reply
 grep -q '^verdict linked shuffles=242 beat=0 tied=0 ' reply
+
+# A spreadsheet starts each file with a byte order mark.
+for name in study root_depth; do { printf '\xef\xbb\xbf'; cat "$examples/$name.txt"; } >$name; done
+"$examples/scan.sh" "127.0.0.1:$PORT" study root_depth seed=42 | diff - <(scan_example root_depth)
