@@ -7,6 +7,17 @@ test "comments, blank lines and tabs are allowed" {
     == [("m1", "X", 2.5)]
 }
 
+test "a byte order mark changes nothing at the start of any lines" (is_marked: [Bool; 7]) {
+  lines = ["# a trial", "", "plots n s", " marker m 1 0 AB", "#", "trait t 1 NA", "scan seed=1"]
+  marked = List.filled_by(7, at => if is_marked[at] { "\u{feff}{lines[at]}" } else { lines[at] })
+  expect parse(marked.join("\n")) == parse(lines.join("\n"))
+}
+
+test "only one byte order mark is skipped, and only at the start of a line" {
+  expect refusal("{each("\u{feff}", " ")}\u{feff}plots n")
+    == "expected plots, marker, trait or scan"
+}
+
 test "each setting is read" {
   expect parse_settings(["budget=9", "seed=18446744073709551615", "min_lod=3.5", "alpha=0.01"])
     == Settings { seed: u64.max_value(), rule: Rule { alpha: 0.01, budget: 9 }, min_lod: 3.5 }
