@@ -34,7 +34,7 @@ One connection carries one trait, as lines of UTF-8. Every line lists the plants
 - `plots` comes first, and gives each plant's plot. Leave out a plant whose plot you don't know. A plot is refused if it's `NA`, `N/A`, `#N/A`, `<NA>`, `NaN`, `None`, `null`, `.`, `-` or `?`, in any letter case, bare or inside one pair of single or double quotes, or if it's empty quotes.
 - `marker NAME CHROMOSOME POSITION PARENTS` has an `A` or a `B` for each plant. Any order works, and map order is fastest.
 - `trait NAME ...` has a number for each plant, or `NA` if it wasn't measured. If the numbers are means, send all their digits (see below).
-- `scan` comes last, with any of the settings below. Blank lines, and lines that start with `#`, are skipped.
+- `scan` comes last, with any of the settings below. Blank lines, and lines that start with `#`, are skipped. So is one byte order mark at the start of any line.
 
 A name of a plot, marker, chromosome or trait can have accented and other non-English letters. It's refused if it holds any Unicode space, U+00AD, U+200B to U+200F, U+202A to U+202E, U+2060 to U+2069 or U+FEFF, and the error gives that character's code.
 

@@ -7,9 +7,9 @@ if [ $# -lt 3 ]; then
 fi
 
 # Copies its input, which is the named file. Unlike cat, awk ends the last line. The server would
-# ignore all that follows a scan line, so that ends the script.
+# ignore all that follows a scan line, even one after a byte order mark, so that ends the script.
 copy_lines() {
-  LC_ALL=C awk '/^[ \t\f\r]*scan([ \t\f\r]|$)/ { exit 3 } 1' && return
+  LC_ALL=C awk '/^(\357\273\277)?[ \t\f\r]*scan([ \t\f\r]|$)/ { exit 3 } 1' && return
   [ $? = 3 ] || return 1
   echo "$1 has its own scan line. Remove it, and give its settings to this script." >&2
   exit 2

@@ -54,17 +54,17 @@ pub fn Reader.add_line(edit self, bytes: [u8]) -> Request? uses nothing {
   claim if succeeds {
     bytes.utf8() is some(text)
       and if result is some(request) {
-        has_seed_of(request.settings, text.words().list()[1..])
-          and has_confirm_of(request.settings, text.words().list()[1..])
+        has_seed_of(request.settings, without_mark(text).words().list()[1..])
+          and has_confirm_of(request.settings, without_mark(text).words().list()[1..])
           and identical(some(request.measured), old @measured)
       } else {
         identical(@measured, old @measured)
-          or (text.words().list().first() == "trait"
-            and is_trait_of(@measured, text.words().list()[1..]))
+          or (without_mark(text).words().list().first() == "trait"
+            and is_trait_of(@measured, without_mark(text).words().list()[1..]))
       }
   }
 
-  line = bytes.utf8() else fail Invalid { reason: "a line has to be UTF-8" }
+  line = without_mark(bytes.utf8() else fail Invalid { reason: "a line has to be UTF-8" })
   if line.starts_with("#") { return none }
 
   words = line.words().list()
@@ -78,6 +78,9 @@ pub fn Reader.add_line(edit self, bytes: [u8]) -> Request? uses nothing {
 
   none
 }
+
+// A spreadsheet starts a file with a byte order mark, and a call may be joined from several files.
+fn without_mark(line: Str) -> Str { line.trim_prefix("\u{feff}") }
 
 fn Reader.add_plots(edit self, words: [Str]) {
   if @study is not none { fail Invalid { reason: "the plots were already sent" } }

@@ -7,7 +7,7 @@ import ./trial { Trial }
 
 pub fn parse(call: Str) -> Request {
   var reader = Reader()
-  for line in call.lines() {
+  for line in call.split('\n') {
     if reader.add_line(line) is some(request) { return request }
   }
 
