@@ -45,7 +45,7 @@ A name of a plot, marker, chromosome or trait can have accented and other non-En
 | `budget` | 100000 | The most shuffles to run, up to 10000000. |
 | `confirm` | 1 | The fewest shuffles that a link is reported with (see below). It's a whole number, at most the call's `budget`. |
 | `min_lod` | 2 | The score that a peak needs to get a region. |
-| `dip` | 4 | The score has to fall by more than this between two peaks for them to be separate. It's a finite number, at least 1.5, and never changes the `verdict` line. |
+| `dip` | 4 | The score has to fall by more than this between two peaks for them to be separate, so a weaker gene needs a LOD over this (see below). It's a finite number, at least 1.5, and never changes the `verdict` line. |
 | `judge` | `peak` | With `regions`, every region is judged too (see below). It never changes the `verdict` line. |
 
 A call can have 5,000 plants and 100,000 markers, up to 50 million plants × markers. On one core, with markers in map order, a shuffle took about 5 µs for 300 plants × 5,000 markers, and 60 µs for 500 × 100,000.
@@ -99,11 +99,15 @@ The extra shuffles can take a link's support away, by putting `p_high` back over
 
 A position's score is that of its best scored marker, and a position with only skipped markers is passed over. One position outranks another on its chromosome if its score is higher, or is equal and it's the lower position.
 
-A position is a peak if its score reaches `min_lod` and, on the way from it to each position that outranks it, some position scores more than `dip` below it. Any finite score is that far below `Infinity`. So a chromosome's best position needs only `min_lod`.
+A position is a peak if its score reaches `min_lod` and, on the way from it to each position that outranks it, some position scores more than `dip` below it. Any finite score is that far below `Infinity`. So a chromosome's best position needs only `min_lod`. LODs are compared as floats, so a fall of exactly `dip` may go either way.
 
 Between two neighbouring peaks, the chromosome is cut at the position with the lowest score, or the first of them if several tie. A region spans the positions within 1.5 LOD of its peak on its own side of the cuts, out to the next scored position each way. Two regions share at most an end.
 
 Scores alone can't settle whether two peaks are two genes. Genes that are close together may share a region. And a badly typed or misplaced marker can split one gene's region, in which case you can raise `dip`.
+
+**At the default `dip`, a chromosome's weaker gene gets no region of its own if its LOD is 4 or less, however far it is from the stronger one.** No score is under 0, so there's no room to fall by more than 4, and the reply doesn't warn you. A somewhat higher LOD is missed too, if the scores between the two stay within 4 of it.
+
+Lower `dip`, to 2 or 3, if you're looking for a second, weaker gene on a chromosome that already has a region. The risk is that noise or a badly typed marker splits one gene into several regions. Each of them can then be judged `linked` through that one gene, so check that they're far apart before you call them two genes.
 
 ## Judging every region
 

@@ -595,3 +595,19 @@ test "an invisible character can't make a new plot" with scenarios {
     }
   })
 }
+
+test "a distant gene with a LOD under dip gets a region only once dip is lowered" with scenarios {
+  with_server(() => {
+    markers = [
+      "marker s 1 0 {parents_of("S")}\n",
+      "marker z 1 50 {parents_of("Z")}\n",
+      "marker k 1 100 {parents_of("K")}\n",
+    ]
+    expect regions_in(scan_row(markers, "judge=regions")) == ["0 (0, 50)"]
+
+    finer = scan_row(markers, "judge=regions dip=3")
+    expect regions_in(finer) == ["0 (0, 50)", "100 (50, 100)"]
+    expect finer[5].starts_with("judged linked marker=k chromosome=1 position=100 lod=3.666 ")
+    expect finer[5].contains(" shuffles=242 beat=0 tied=0 ")
+  })
+}
