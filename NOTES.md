@@ -1,7 +1,7 @@
 # Notes
 
 ## Open questions about the spec
-- What should `confirm=N` report if the extra shuffles take a link's support away? The ticket says linked, with the counts of all N. But those counts can put `p_high` back over `alpha`, and rule 6 forbids calling that linked. Rule 6 is kept, so such a trait or region is still open. It's linked at the first shuffle from N on whose counts support that, hopeless as soon as they show that, even before N, and undecided if the budget runs out first.
+None.
 
 ## Rules that must always hold
 1. A measurement is never shuffled out of its growing plot, lost or doubled.
@@ -24,6 +24,7 @@
 - A close case inherits a hopeless one's time on the processor, and never its budget.
 - A verdict counts the shuffles up to the deciding one. Any that were worked out past it and never read aren't counted.
 - With `confirm=N`, a trait or region that would be linked in fewer than N shuffles goes on in the same series, and is linked at N if the counts of all N support that. Until then it's open, in `progress` too. One that would be hopeless or undecided, or that needs N or more, stops where it would without `confirm`.
+- A link that loses its support while it's being confirmed stays open. It's linked at the first shuffle from N on whose counts support that, hopeless as soon as they show that, even before N, and undecided if the budget runs out first.
 - `confirm` is a whole number from 1 to the call's `budget`, whichever of the two is written first.
 - A plant's parent at a marker is `A` or `B`, and never unknown or both.
 - With `judge=peak`, the default, only a trait's highest peak gets a verdict, and the other regions are leads.
@@ -39,7 +40,7 @@
 - A position is a peak if its score reaches `min_lod` and, on the way from it to each position that outranks it, some position scores more than `dip` below it. Any finite score is that far below `Infinity`. `dip` is finite, at least 1.5, and 4 by default.
 - Between two neighbouring peaks, the chromosome is cut at the position with the lowest score, the lowest such position if several tie. A region spans the positions within 1.5 LOD of its peak on its own side of the cuts, out to the next scored position each way.
 - The strongest region comes first. Equally strong ones go in the order in which their chromosomes' first scored markers were sent, and on one chromosome by position.
-- Regions are worked out from LODs as 64-bit floats, and not from the three places that the reply shows.
+- Regions are worked out from LODs as 64-bit floats, and not from the three places that the reply shows. So a fall of exactly `dip` may go either way.
 - A trait is `untestable`, and gets no verdict, if no plot has two different measurements or every marker is skipped.
 - Shuffle number i, from 0, uses `random.stream(seed, i)`, and takes the plots in the order of their first measured plants. Changing that would change the counts of seeds that people have published.
 - A name is printable and at most 64 bytes, and markers' names are unique. A line is at most 512 KiB.
