@@ -143,7 +143,7 @@ However many regions there are, a shuffle usually takes 10 to 40% longer than wi
 The proofs are about the numbers that the server works out. Writing them into the reply is only tested.
 
 - **Measurements.** Each plant gets the number in its own place on the `trait` line, and only `NA` is missing. A trait's numbers are all rounded at one decimal place, which keeps about 15 digits of the largest, or at most 22 places. None becomes zero unless it's under 1e-22 in size, or under 1e-14 of another.
-- **Means.** Taking a trait as means moves each rounded number by less than one in that last place, and makes none of them zero. It never happens to whole numbers, or if the last three of the 15 digits are unused. Digits that are that close to a mean of up to ten scores are turned into exactly that mean. That a whole trait of means is recognized is only tested. Everything below is about the numbers that come out of these two steps.
+- **Means.** Taking a trait as means moves each rounded number by less than one in that last place, and makes none of them zero. It never happens to whole numbers, or if the last three of the 15 digits are unused. When it does happen, a number that's that close to a mean of up to ten scores becomes exactly that mean. That it happens to every trait of means in full, and to none that's cut shorter, is only tested. Everything below is about the numbers that come out of these two steps.
 - **Missing measurements.** The plots that get shuffled hold every measured plant once, in its own plot, and no plant that wasn't measured.
 - **Plots.** In every shuffle, the plants of a plot hold exactly that plot's measurements, in some order.
 - **Beating the peak.** For each marker that isn't skipped, a shuffle adds up exactly the measured B plants. It beats or ties the peak according to how those sums compare with the sums that each marker would need. Working out the needed sums is only tested.
@@ -176,6 +176,8 @@ The proofs are about the numbers that the server works out. Writing them into th
 - `effect` and `explained`, which are compared with the plain model in exact fractions, and how they're rounded.
 - That a published seed gives the counts that it gave before, with no `confirm` or with `confirm=1`. The examples' counts are pinned.
 - The rest of reading a call (including each plant's plot and parents, the settings other than `seed` and `confirm`, and which calls are refused), and writing the reply (including the seed that it reports).
+- Which plots count as missing, and which characters as invisible. Each listed one is tried, and so is every other printable character. The types of a call's names can't hold them.
+- That `examples/scan.sh` stops at just the lines that the server reads as `scan`.
 - Taking turns, that a caller who hangs up frees the workers, that one who doesn't read holds up nobody, a full server, time limits, shutting down, and the largest sizes, including 50,000 peaks on one chromosome and 100,000 judged or confirmed regions.
 
 Overflow and indexes are checked at run time, and so is that every scaled measurement fits in 15 digits. A failed check ends only its own call, and so does running out of memory. The connection is then reset, with no `error` line. The proofs are about calls that pass those checks.
