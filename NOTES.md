@@ -15,7 +15,7 @@ None.
 9. A region is never linked while a stronger one isn't, nor hopeless while a weaker one isn't.
 10. With `judge=regions`, every region gets exactly one `judged` line, with exact counts that don't depend on which other regions there are, or on how busy the server is.
 11. With `confirm=N`, no line says `linked` with fewer than N shuffles.
-12. Without `confirm`, or with `confirm=1`, my reply is exactly what it was before there was such a setting.
+12. Without `confirm`, or with `confirm=1`, my reply is exactly what it was before there was such a setting, apart from rules 13 and 14.
 13. Means of up to ten whole-number scores from 0 to 100, sent with 15 or more significant digits, get the verdict and counts of the exact fractions, for my trait and each judged region.
 14. A plot that's marked as missing, in any of the ways that README.md lists, is refused, and never scanned. So is a name with one of the invisible characters that it lists.
 

@@ -4,7 +4,7 @@
 pub type Name = Text where first_invisible(it) is none
 
 // Otherwise all the plants whose plot is unknown would be shuffled as if they shared one.
-pub type PlotName = Name where not means_missing(it)
+pub type PlotName = Name where not marks_missing(it)
 
 pub fn first_invisible(word: Str) -> Char? { word.chars.first_where(char => is_invisible(char)) }
 
@@ -18,7 +18,7 @@ const missing_words: List<Text> = [
 ]
 
 // Returns true if this is how some program writes a value that's missing.
-fn means_missing(word: Str) -> Bool {
+fn marks_missing(word: Str) -> Bool {
   bare = inside(word, `"`) else inside(word, "'") else word
   missing_words.any(missing => bare.equals_no_case_ascii(missing))
 }
