@@ -9,7 +9,7 @@ fn with_server(scenario: fn()) {
 
 // Sends text on the named connection, and returns the lines that arrive before the server closes
 // it.
-fn call(connection: Str, text: Str) -> List<Text> {
+fn call(connection: Str, text: [u8]) -> List<Text> {
   reply = write_bytes_until(connection, text, 30s, _ => false)
   expect reply.is_closed()
   reply.bytes().utf8_lossy().lines().map(line => "{line}")
@@ -609,5 +609,98 @@ test "a distant gene with a LOD under dip gets a region only once dip is lowered
     expect regions_in(finer) == ["0 (0, 50)", "100 (50, 100)"]
     expect finer[5].starts_with("judged linked marker=k chromosome=1 position=100 lod=3.666 ")
     expect finer[5].contains(" shuffles=242 beat=0 tied=0 ")
+  })
+}
+
+// The call that README.md shows, without the end of its last line.
+const six_plants = """
+  plots north north north south south south
+  marker m1 chr1 0 AABABB
+  marker m2 chr1 12.5 ABBABB
+  trait root_depth 31.2 NA 38.0 24.9 30.1 29.4
+  scan seed=42
+  """
+
+test "the six plants in README.md have one region, and are hopeless" with scenarios {
+  with_server(() => {
+    reply = call("a", "{six_plants}\n")
+    expect reply[0].contains(" measured=5 missing=1 ")
+    expect reply.filter(line => line.starts_with("region "))
+      == ["region marker=m1 chromosome=chr1 position=0 lod=2.935 from=0 to=12.5"]
+    expect rulings_in(reply) == ["verdict hopeless shuffles=116 beat=0 tied=19"]
+    expect rulings_in(call("b", "{six_plants} judge=regions\n")) == [
+      "judged hopeless marker=m1 effect=5.68571 explained=96.6 shuffles=116 beat=0 tied=19",
+      "summary shuffles=116 linked=0 hopeless=1 undecided=0",
+      "verdict hopeless shuffles=116 beat=0 tied=19",
+    ]
+  })
+}
+
+test "means are exact across plots and gaps, unless any one measurement isn't a mean"
+    with scenarios {
+  with_server(() => {
+    (plot, parent, measured, counts) = each(
+      ("", "", "", "shuffles=112 beat=7 tied=11"),
+      ("e", "A", "0.09090909090909091", "shuffles=179 beat=10 tied=15"),
+    )
+    text = """
+      plots n n n n n s s s s {plot}
+      marker m 1 0 AAABBAABB{parent}
+      trait t 0.6666666666666666 1 NA 0.3333333333333333 0 1 1.3333333333333333 0 1.3333333333333333 {measured}
+      scan seed=1 min_lod=0 judge=regions
+
+      """
+    [_, _, _, judged, _, verdict] = call("a", text) else panic("there's one region")
+    marker = "marker=m chromosome=1 position=0 lod=0.749 effect=-0.583333 explained=38.9"
+    expect judged.starts_with("judged hopeless {marker} {counts} ")
+    expect verdict.starts_with("verdict hopeless {counts} ")
+  })
+}
+
+test "the trait may come before the markers" with scenarios {
+  with_server(() => {
+    reply = call("a", "plots n n n n\ntrait t 1 2 5 6\nmarker m 1 0 AABB\nscan seed=1\n")
+    expect reply[1] == "peak marker=m chromosome=1 position=0 lod=2.461"
+    expect rulings_in(reply) == ["verdict hopeless shuffles=21 beat=0 tied=7"]
+  })
+}
+
+test "one huge measurement rounds the others, even from another plot" with scenarios {
+  with_server(() => {
+    study = "plots a a a a b\nmarker m 1 0 AABBA"
+    reply = call("a", "{study}\ntrait t 0.1 0.2 0.6 0.9 1e14\nscan seed=1\n")
+    expect reply[1] == "peak marker=m chromosome=1 position=0 lod=Infinity"
+    expect rulings_in(reply) == ["verdict hopeless shuffles=21 beat=0 tied=7"]
+  })
+}
+
+test "a line with several mistakes is always told of the same one" with scenarios {
+  with_server(() => {
+    for (line, reason) in [
+      ("scan budget=5 budget=x", "budget has to be a whole number from 1 to 10000000"),
+      ("scan confirm=9 budget=5 dip=1", "dip has to be a finite number, at least 1.5"),
+      ("marker m\u{200b} 1 x AABB", "a position has to be a number"),
+      ("trait t\u{200b} 1 x", "a name can't hold the invisible character U+200B"),
+    ] {
+      expect call("a", "plots n n n n\n{line}\n") == ["error bad_request line 2: {reason}"]
+    }
+  })
+}
+
+test "an untestable trait gets only its error, even if its regions were to be judged"
+    with scenarios {
+  with_server(() => {
+    study = "plots n n s s\nmarker m 1 0 AABB"
+    expect call("a", "{study}\ntrait t 1 2 3 4\nscan judge=regions\n")
+      == ["error untestable no marker differs among the measured plants of any plot"]
+    expect call("b", "{study}\ntrait t 1 1 3 3\nscan judge=regions\n")
+      == ["error untestable no plot has two different measurements"]
+  })
+}
+
+test "even a comment has to be UTF-8" with scenarios {
+  with_server(() => {
+    expect call("a", concat(["plots n n\n# caf", [0xe9], "\n"]))
+      == ["error bad_request line 2: a line has to be UTF-8"]
   })
 }
