@@ -4,9 +4,8 @@
 // rest are settled in exact fractions.
 import big { Integer }
 import ./fraction { Fraction }
-import ./score { Scorer }
 import ./study { Study }
-import ./survey { Scored }
+import ./survey { Survey }
 
 // An estimate is off by under 7e-16 of itself, so this leaves room to spare for two of them.
 const slack = 4e-15
@@ -33,12 +32,12 @@ pub data Point { curve: Size, offset: Int }
 // There's a gauge for each scored marker, in the survey's order.
 pub type Gauges { scale: Integer, curves: List<Curve>, pub readonly each: List<Gauge> }
 
-pub fn Gauges.new(scorer: Scorer, study: Study, scored: [Scored]) -> Gauges {
-  scale = scorer.scale
+pub fn Gauges.new(study: Study, survey: Survey) -> Gauges {
+  scale = survey.scorer.scale
   var curves = Map<Curve, Size>(), splits = Set<List<u64>>()
-  each = scored.map(entry => {
+  each = survey.scored.map(entry => {
     from_b = study.markers[entry.marker].from_b
-    score = scorer.score(from_b) else panic("the survey scored this marker")
+    score = survey.rescore(study.markers, entry)
     apart_from_first = if from_b.has(0) { from_b.complement(study.plant_count()) } else { from_b }
 
     // The nearest whole number leaves at most a half, so no estimate loses digits by subtracting.

@@ -9,11 +9,10 @@ import ./replies
 import ./request { Request }
 import ./rows { batch_size }
 import ./scan { Scan }
-import ./score { Scorer }
-import ./survey { Scored }
+import ./survey { Survey }
 import ./verdict { Verdict }
 
-pub data Findings { scored: List<Scored>, regions: List<Region> }
+pub data Findings { survey: Survey, regions: List<Region> }
 
 // A region's rung on the ladder, and the part of its line that's known before the first shuffle.
 data Entry { rung: Size, description: Text }
@@ -25,15 +24,15 @@ pub fn Judging.new(request: Request, findings: Findings) -> Judging {
   claim result.entries.size == findings.regions.size and result.panel.rule == request.settings.rule
   claim every region in 0..result.entries.size { result.ruling(region) is none }
 
-  Findings { scored, regions } = findings
-  scorer = Scorer(request.plots())
+  Findings { survey, regions } = findings
+  scored = survey.scored
   markers = request.study.markers
   chosen = regions.map(region => Size(scored.partition_point(it => it.marker < region.best.marker)))
-  ladder = Ladder(Gauges(scorer, request.study, scored), chosen)
+  ladder = Ladder(Gauges(request.study, survey), chosen)
   unit = measurements.unit(request.measured.readings)
   entries = chosen.map(at => {
-    score = scorer.score(markers[scored[at].marker].from_b) else panic("the survey scored it")
-    description = replies.description(markers, scored[at], Effect(scorer, score, unit))
+    effect = Effect(survey.scorer, survey.rescore(markers, scored[at]), unit)
+    description = replies.description(markers, scored[at], effect)
     Entry { rung: ladder.rung_of(at), description }
   })
 

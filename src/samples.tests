@@ -1,7 +1,6 @@
 // Calls and helpers that several modules' tests share.
 import ./gauges { Gauges }
 import ./request { Reader, Request }
-import ./score { Scorer }
 import ./survey { Survey }
 import ./trial { Trial }
 
@@ -17,11 +16,10 @@ pub fn parse(call: Str) -> Request {
 pub fn trial_of(call: Str, seed: u64) -> Trial {
   request = parse("{call}\nscan")
   plots = request.plots()
-  Trial(request.study, plots, Survey(request.study.markers, Scorer(plots)), seed)
+  Trial(request.study, plots, Survey(request.study.markers, plots), seed)
 }
 
 pub fn gauges_of(call: Str) -> Gauges {
   request = parse("{call}\nscan")
-  scorer = Scorer(request.plots())
-  Gauges(scorer, request.study, Survey(request.study.markers, scorer).scored)
+  Gauges(request.study, Survey(request.study.markers, request.plots()))
 }

@@ -4,7 +4,6 @@ import ./regions
 import ./replies
 import ./request { Request }
 import ./scan { Scan }
-import ./score { Scorer }
 import ./survey { Survey }
 import ./trial { Trial }
 
@@ -16,11 +15,11 @@ pub fn prepare(request: Request, seed: u64) -> (Text, Scan, Findings) uses nothi
 
   Request { study, settings, .. } = request
   plots = request.plots()
-  survey = Survey(study.markers, Scorer(plots))
+  survey = Survey(study.markers, plots)
   promising = regions.promising(study.markers, survey.scored, settings.min_lod, settings.dip)
   scan = Scan(Trial(study, plots, survey, seed), settings.rule)
   opening = replies.opening(request, survey, promising, seed)
-  (opening, scan, Findings { scored: survey.scored, regions: promising })
+  (opening, scan, Findings { survey, regions: promising })
 }
 
 // Calls that differ only in their settings for regions, `dip`, `min_lod` and `judge`, get the same
@@ -37,10 +36,6 @@ pub proof fn regions_dont_matter(a: Request, b: Request, seed: u64) {
 pub fn trial_for(request: Request, seed: u64) -> Trial uses nothing {
   claim if succeeds { result.is_of(request.plots(), seed) }
 
-  Trial(
-    request.study,
-    request.plots(),
-    Survey(request.study.markers, Scorer(request.plots())),
-    seed,
-  )
+  plots = request.plots()
+  Trial(request.study, plots, Survey(request.study.markers, plots), seed)
 }

@@ -1,4 +1,5 @@
 // Scores every marker against the real measurements, and finds the peak.
+import ./measurements { Plot }
 import ./score { Score, Scorer }
 import ./study { Marker }
 
@@ -6,6 +7,7 @@ import ./study { Marker }
 pub data Scored { marker: Size, lod: F64 }
 
 pub data Survey {
+  scorer: Scorer,
   scored: List<Scored>,  // This leaves out the markers that have no score.
   peak: Scored,          // the first of the highest
   peak_score: Score,
@@ -16,7 +18,8 @@ pub table Untestable | reason: Str {
   flat_markers       | "no marker differs among the measured plants of any plot"
 }
 
-pub fn Survey.new(markers: [Marker], scorer: Scorer) -> Survey {
+pub fn Survey.new(markers: [Marker], plots: [Plot]) -> Survey {
+  scorer = Scorer(plots)
   if not scorer.has_variation() { fail Untestable.flat_trait }
 
   var scored = List<Scored>(), best: (Scored, Score)? = none
@@ -29,5 +32,13 @@ pub fn Survey.new(markers: [Marker], scorer: Scorer) -> Survey {
   }
 
   (peak, peak_score) = best else fail Untestable.flat_markers
-  Survey { scored, peak, peak_score }
+  Survey { scorer, scored, peak, peak_score }
+}
+
+// Works out a scored marker's exact score again, given the markers that were surveyed.
+//
+// The repeat saves memory. A survey keeps only LODs, because a Score holds three big numbers, and
+// keeping 100,000 of them would add about 18 MiB to a call.
+pub fn Survey.rescore(self, markers: [Marker], entry: Scored) -> Score {
+  @scorer.score(markers[entry.marker].from_b) else panic("the survey scored this marker")
 }

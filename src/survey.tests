@@ -3,7 +3,7 @@ import ./samples { parse }
 
 fn survey_of(call: Str) -> Survey {
   request = parse("{call}\nscan")
-  Survey(request.study.markers, Scorer(request.plots()))
+  Survey(request.study.markers, request.plots())
 }
 
 // The sum of squares is 17 around the mean, and 1 around the parents' means.

@@ -6,7 +6,7 @@
 import bitset { BitSet }
 import ./measurements { Plot, are_separate }
 import ./rows { Lanes, batch_size, deal }
-import ./score { Limits, Scorer, Span }
+import ./score { Limits, Span }
 import ./study { Marker, Study }
 import ./sums { PlantBits, total }
 import ./survey { Survey }
@@ -43,7 +43,6 @@ pub fn Trial.new(study: Study, take plots: List<Plot>, survey: Survey, seed: u64
     is_side_of(step.side, study.markers[survey.scored[at].marker], old plots)
   }
 
-  scorer = Scorer(plots)
   measured = measured_plants(plots)
   var steps = List<Step>(), previous = BitSet()
   for at, scored in survey.scored {
@@ -56,11 +55,10 @@ pub fn Trial.new(study: Study, take plots: List<Plot>, survey: Survey, seed: u64
 
     var from_b = study.markers[scored.marker].from_b
     from_b.retain_all(measured)
-    score = scorer.score(from_b) else panic("the survey scored this marker")
     steps.push(Step {
       joining: without(from_b, previous),
       leaving: without(previous, from_b),
-      limits: scorer.limits(score, survey.peak_score),
+      limits: survey.scorer.limits(survey.rescore(study.markers, scored), survey.peak_score),
       side: proof_only(from_b),
     })
 
