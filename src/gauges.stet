@@ -29,7 +29,7 @@ pub type Gauge {
 pub type Height { pub readonly point: Point, estimate: F64 }
 pub data Point { curve: Size, offset: Int }
 
-// There's a gauge for each scored marker, in the survey's order.
+// There's a gauge for each scored marker, at its ScoredIndex.
 pub type Gauges { scale: Integer, curves: List<Curve>, pub readonly each: List<Gauge> }
 
 pub fn Gauges.new(study: Study, survey: Survey) -> Gauges {

@@ -25,15 +25,16 @@ pub fn Judging.new(request: Request, findings: Findings) -> Judging {
   claim every region in 0..result.entries.size { result.ruling(region) is none }
 
   Findings { survey, regions } = findings
-  scored = survey.scored
   markers = request.study.markers
-  chosen = regions.map(region => Size(scored.partition_point(it => it.marker < region.best.marker)))
-  ladder = Ladder(Gauges(request.study, survey), chosen)
+  ladder = Ladder(Gauges(request.study, survey), regions.map(region => region.best))
   unit = measurements.unit(request.measured.readings)
-  entries = chosen.map(at => {
-    effect = Effect(survey.scorer, survey.rescore(markers, scored[at]), unit)
-    description = replies.description(markers, scored[at], effect)
-    Entry { rung: ladder.rung_of(at), description }
+  entries = regions.map(region => {
+    best = survey.scored[region.best]
+    effect = Effect(survey.scorer, survey.rescore(markers, best), unit)
+    Entry {
+      rung: ladder.rung_of(region.best),
+      description: replies.description(markers, best, effect),
+    }
   })
 
   panel = Panel(ladder.rung_count(), request.settings.rule)

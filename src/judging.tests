@@ -15,7 +15,7 @@ fn judge(call: Str, seed: u64, batches: Int) -> (List<Size>, List<Text>, Scan) {
   }
 
   (
-    findings.regions.map(region => region.best.marker),
+    findings.regions.map(region => findings.survey.scored[region.best].marker),
     lines.lines().map(line => brief(line)),
     turn.scan,
   )

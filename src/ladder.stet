@@ -3,11 +3,12 @@ import masks
 import ./gauges { Gauges, Height, Point }
 import ./landings { Place, place_on }
 import ./rows { Lanes, batch_size }
+import ./survey { ScoredIndex }
 
 pub type Ladder { gauges: Gauges, rungs: List<Height> }
 
 // `chosen` says which of the scored markers have their real scores on the ladder.
-pub fn Ladder.new(take gauges: Gauges, chosen: [Size]) -> Ladder {
+pub fn Ladder.new(take gauges: Gauges, chosen: [ScoredIndex]) -> Ladder {
   var heights = chosen.map(at => gauges.each[at].real_height()), rungs = List<Height>()
   heights.sort_with((a, b) => gauges.compare(a, b) < 0)
   for height in heights {
@@ -21,7 +22,7 @@ pub fn Ladder.new(take gauges: Gauges, chosen: [Size]) -> Ladder {
 pub fn Ladder.rung_count(self) -> Size { @rungs.size }
 
 // Returns the rung of a marker that was chosen.
-pub fn Ladder.rung_of(self, at: Size) -> Size {
+pub fn Ladder.rung_of(self, at: ScoredIndex) -> Size {
   claim result < @rung_count()
 
   place = @place(@gauges.each[at].real_height())
@@ -56,7 +57,7 @@ fn Ladder.bar(self, place: Place, high: Size) -> F64 {
 }
 
 // Takes in a scored marker's sum in each shuffle.
-pub inline fn Climb.see(edit self, at: Size, sums: Lanes) {
+pub inline fn Climb.see(edit self, at: ScoredIndex, sums: Lanes) {
   gauge = @ladder.gauges.each[at]
   if gauge.is_repeat { return }
 

@@ -13,7 +13,7 @@ fn regions_of(curve: [(Str, F64, F64)], dip: Dip = 4.0) -> List<(Text, F64, F64)
 
   scored = List.filled_by(curve.size, marker => Scored { marker, lod: curve[marker].2 })
   promising(markers, scored, 3.0, dip)
-    .map(region => (markers[region.best.marker].chromosome, region.from, region.to))
+    .map(region => (markers[region.best].chromosome, region.from, region.to))
 }
 
 test "a region ends one marker past a drop of 1.5, in whatever order the markers came" {
@@ -80,14 +80,14 @@ fn expect_model_regions(points: [Point], min_lod: F64, dip: Dip) {
 
   scored = points.map(point => Scored { marker: point.number, lod: point.lod })
   found = promising(markers, scored, min_lod, dip)
-  expect found.map(region => (Int(region.best.marker), region.from, region.to))
+  expect found.map(region => (Int(region.best), region.from, region.to))
     == region_model.regions(points, min_lod, dip)
 
   for at, region in found {
-    peak = points[region.best.marker]
+    peak = points[region.best]
     expect region.from <= peak.position <= region.to
     for other in found[..at] {
-      if points[other.best.marker].chromosome != peak.chromosome { continue }
+      if points[other.best].chromosome != peak.chromosome { continue }
       expect other.to <= region.from or region.to <= other.from
     }
   }

@@ -14,7 +14,7 @@ pub fn opening(request: Request, survey: Survey, regions: [Region], seed: u64) -
   for region in regions {
     text += line([
       "region",
-      marker_fields(markers, region.best),
+      marker_fields(markers, survey.scored[region.best]),
       "from={region.from} to={region.to}",
     ])
   }

@@ -1,5 +1,6 @@
 // A trait's shuffling, which goes on a turn at a time until there's a verdict.
 import ./rows { Lanes, batch_size }
+import ./survey { ScoredIndex }
 import ./trial { Outcome, Trial }
 import ./verdict { Rule, Tally, Verdict }
 
@@ -46,7 +47,7 @@ pub fn Scan.after_turn(self) -> Scan {
 
 // Runs a batch of shuffles, and shows `watch` each scored marker's sums. If that's the batch that
 // the trait needs next, this counts its shuffles up to the one that settles the verdict.
-pub fn Scan.run_batch(edit self, batch: Int, watch: fn(Size, Lanes)) {
+pub fn Scan.run_batch(edit self, batch: Int, watch: fn(ScoredIndex, Lanes)) {
   claim identical(@trial, old @trial) and @rule == old @rule
   claim if (old self).verdict() is none and batch == old @tally.shuffles / batch_size {
     @tally.shuffles > old @tally.shuffles

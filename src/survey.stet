@@ -6,6 +6,10 @@ import ./study { Marker }
 // A marker, by its index in the study, and its LOD.
 pub data Scored { marker: Size, lod: F64 }
 
+// An index into a survey's `scored`. Regions, gauges and shuffles all know a marker by it. It isn't
+// the marker's index in the study, since a skipped marker gets none.
+pub type ScoredIndex = Size
+
 pub data Survey {
   scorer: Scorer,
   scored: List<Scored>,  // This leaves out the markers that have no score.

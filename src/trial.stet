@@ -9,7 +9,7 @@ import ./rows { Lanes, batch_size, deal }
 import ./score { Limits, Span }
 import ./study { Marker, Study }
 import ./sums { PlantBits, total }
-import ./survey { Survey }
+import ./survey { ScoredIndex, Survey }
 
 // How a shuffle's highest score, at any marker, compares with the real peak.
 pub type Outcome = below | tied | beat
@@ -92,8 +92,8 @@ fn without(plants: BitSet, others: BitSet) -> PlantBits {
 }
 
 // Runs the shuffles whose numbers start at `batch * batch_size`.
-// It shows `watch` each scored marker's sums, with its index among those markers.
-pub fn Trial.run_batch(self, batch: Int, watch: fn(Size, Lanes)) -> [Outcome; batch_size] {
+// It shows `watch` each scored marker's sums.
+pub fn Trial.run_batch(self, batch: Int, watch: fn(ScoredIndex, Lanes)) -> [Outcome; batch_size] {
   claim every lane in 0..batch_size { result[lane] == @outcome(batch, lane) }
 
   compare_with_peak(@steps, deal(@plots, @plant_count, @seed, batch), watch)
@@ -106,7 +106,7 @@ pub spec fn Trial.outcome(self, batch: Int, lane: Int) -> Outcome {
 simd fn compare_with_peak(
   steps: [Step],
   rows: [Lanes],
-  watch: fn(Size, Lanes),
+  watch: fn(ScoredIndex, Lanes),
 ) -> [Outcome; batch_size] {
   proved require is_chain(steps)
   claim every lane in 0..batch_size { result[lane] == plain_outcome(steps, rows, lane) }
