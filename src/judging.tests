@@ -1,13 +1,13 @@
 import random
 import ./model
 import ./samples { parse }
-import ./setup { prepare }
+import ./setup { Setup, prepare }
 import ./verdict { Alpha, Rule, Tally }
 
 // Returns the regions' markers, and the lines of all the turns, which have this many batches each.
 fn judge(call: Str, seed: u64, batches: Int) -> (List<Size>, List<Text>, Scan) {
   request = parse(call)
-  (_, start, findings) = prepare(request, seed)
+  Setup { scan: start, findings, .. } = prepare(request, seed)
   var turn = Judging(request, findings).take_turn(start, batches), lines = turn.lines
   while not turn.judging.is_finished(turn.scan) {
     turn = turn.judging.take_turn(turn.scan, batches)

@@ -7,10 +7,15 @@ import ./scan { Scan }
 import ./survey { Survey }
 import ./trial { Trial }
 
-// Returns the reply's opening lines, the scan that's to follow them, and the regions that it found.
-pub fn prepare(request: Request, seed: u64) -> (Text, Scan, Findings) uses nothing {
+pub data Setup {
+  opening: Text,       // the reply's first lines
+  scan: Scan,          // the shuffling that's to follow them
+  findings: Findings,  // what judging needs, if the caller asked for it
+}
+
+pub fn prepare(request: Request, seed: u64) -> Setup uses nothing {
   claim if succeeds {
-    result.1.is_of(trial_for(request, seed), request.settings.rule)
+    result.scan.is_of(trial_for(request, seed), request.settings.rule)
   }
 
   Request { study, settings, .. } = request
@@ -19,7 +24,7 @@ pub fn prepare(request: Request, seed: u64) -> (Text, Scan, Findings) uses nothi
   promising = regions.promising(study.markers, survey.scored, settings.min_lod, settings.dip)
   scan = Scan(Trial(study, plots, survey, seed), settings.rule)
   opening = replies.opening(request, survey, promising, seed)
-  (opening, scan, Findings { survey, regions: promising })
+  Setup { opening, scan, findings: Findings { survey, regions: promising } }
 }
 
 // Calls that differ only in their settings for regions, `dip`, `min_lod` and `judge`, get the same
@@ -28,7 +33,7 @@ pub proof fn regions_dont_matter(a: Request, b: Request, seed: u64) {
   require identical(a.study, b.study), identical(a.measured, b.measured)
   require a.settings.rule == b.settings.rule
   claim if prepare(a, seed) returns first and prepare(b, seed) returns second {
-    identical(first.1, second.1)
+    identical(first.scan, second.scan)
   }
 }
 

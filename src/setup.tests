@@ -3,7 +3,7 @@ import ./samples { parse }
 import ./study { Invalid }
 
 fn reply_to(call: Str) -> Text {
-  (opening, scan, _) = prepare(parse("{call}scan budget=16 min_lod=0"), 1)
+  Setup { opening, scan, .. } = prepare(parse("{call}scan budget=16 min_lod=0"), 1)
   opening + replies.progress(scan.after_turn().tally)
 }
 
@@ -23,9 +23,10 @@ test "dip changes nothing but the regions" (field: u64) {
   plants = model.field(field)
   if not model.is_testable(plants) { return }
 
-  (usual_opening, usual, _) = prepare(parse("{model.call_text(plants)}scan budget=50"), 1)
+  Setup { opening: usual_opening, scan: usual, .. } =
+    prepare(parse("{model.call_text(plants)}scan budget=50"), 1)
   settings = "budget=50 dip={each("1.5", "1e308")}"
-  (opening, scan, _) = prepare(parse("{model.call_text(plants)}scan {settings}"), 1)
+  Setup { opening, scan, .. } = prepare(parse("{model.call_text(plants)}scan {settings}"), 1)
   expect opening.cut_text("region ").0 == usual_opening.cut_text("region ").0
   expect scan.after_turn().tally == usual.after_turn().tally
   expect scan.after_turn().verdict() == usual.after_turn().verdict()

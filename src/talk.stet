@@ -8,7 +8,7 @@ import ./judging { Judging }
 import ./replies
 import ./request { Reader, Request }
 import ./scan { Scan }
-import ./setup { prepare }
+import ./setup { Setup, prepare }
 import ./survey { Untestable }
 
 const max_line_size = 512 << 10  // enough for the longest plot name for every plant
@@ -31,7 +31,7 @@ pub fn handle_connection(edit connection: Connection, workers: Workers) {
   claim never uses replies.closing except [run_to_verdict]
   claim never uses slots.Slots except [run_on_worker]
 
-  (scan, judging) = open_call(edit connection, workers) else return
+  OpenCall { scan, judging } = open_call(edit connection, workers) else return
   run_to_verdict(edit connection, workers, scan, judging)
 }
 
@@ -41,18 +41,21 @@ spec fn is_callers_own(scan: Scan) -> Bool {
     any prepare(given, seed) returned prepared {
       identical(given, request)
         and (request.settings.seed is none or request.settings.seed == seed)
-        and identical(prepared.1, scan)
+        and identical(prepared.scan, scan)
     }
   }
 }
 
+// A call that's ready for its first shuffle. It has a judging if its regions are to be judged.
+data OpenCall { scan: Scan, judging: Judging? }
+
 // Reads a call and sends its scores. Returns none if the call was refused.
-fn open_call(edit connection: Connection, workers: Workers) -> (Scan, Judging?)? {
-  claim if succeeds and result is some(opened) { is_callers_own(opened.0) }
+fn open_call(edit connection: Connection, workers: Workers) -> OpenCall? {
+  claim if succeeds and result is some(opened) { is_callers_own(opened.scan) }
 
   request = try read_request(edit connection)
   seed = request.settings.seed else u64(Random.below(fresh_seeds))
-  (opening, scan, findings) = take_turn(
+  Setup { opening, scan, findings } = take_turn(
     edit connection,
     workers,
     () => prepare(request, seed),
@@ -62,10 +65,11 @@ fn open_call(edit connection: Connection, workers: Workers) -> (Scan, Judging?)?
   }
 
   connection.send(opening)
-  if request.settings.judge is :peak { return (scan, none) }
+  if request.settings.judge is :peak { return OpenCall { scan, judging: none } }
 
   // For the largest calls, this is as much work again, so the others get to go first.
-  (scan, take_turn(edit connection, workers, () => Judging(request, findings)))
+  judging = take_turn(edit connection, workers, () => Judging(request, findings))
+  OpenCall { scan, judging }
 }
 
 fn run_to_verdict(edit connection: Connection, workers: Workers, start: Scan, judging: Judging?) {
