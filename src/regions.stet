@@ -8,8 +8,7 @@ pub data Region { best: ScoredIndex, from: F64, to: F64 }
 // Returns a region for each separate peak that reaches `min_lod`, strongest first.
 pub fn promising(markers: [Marker], scored: [Scored], min_lod: F64, dip: Dip) -> List<Region> {
   var regions = List<Region>()
-  indexes = List.filled_by(scored.size, at => ScoredIndex(at))
-  for _, chromosome in indexes.group_by(at => markers[scored[at].marker].chromosome) {
+  for _, chromosome in by_chromosome(markers, scored) {
     curve = best_at_each_position(markers, scored, chromosome)
     for span in peaks.spans(curve.map(at => scored[at].lod), min_lod, dip) {
       regions.push(Region {
@@ -21,6 +20,16 @@ pub fn promising(markers: [Marker], scored: [Scored], min_lod: F64, dip: Dip) ->
   }
 
   regions.sorted_by(region => -scored[region.best].lod)
+}
+
+// The chromosomes are in the order in which their first scored markers were sent.
+fn by_chromosome(markers: [Marker], scored: [Scored]) -> Map<Text, List<ScoredIndex>> {
+  var groups = Map<Text, List<ScoredIndex>>()
+  for at, entry in scored {
+    groups.get_or_insert(markers[entry.marker].chromosome, []).push(at)
+  }
+
+  groups
 }
 
 // Returns one marker for each position, in map order. Of those that tie, it's the first sent.
