@@ -1,9 +1,10 @@
 // Reads the lines of a call. README.md describes them.
-import ./measurements { Plot, Reading }
+import ./measurements { Reading }
 import ./names { Name, PlotName, first_invisible }
 import ./peaks { Dip }
 import ./study { Invalid, Study }
 import ./verdict { Alpha, Budget, Probability, Rule, max_budget }
+import ./plot { Plot, group_by_plot }
 
 const max_name_size = 64
 const bad_confirm = "confirm has to be a whole number from 1 to the budget"
@@ -39,7 +40,7 @@ pub fn Request.plots(self) -> List<Plot> {
     reading is none or any plot in result { plot.plants.has(plant) }
   }
 
-  measurements.group_by_plot(@study.plot_of, measurements.to_values(@measured.readings))
+  group_by_plot(@study.plot_of, measurements.to_values(@measured.readings))
 }
 
 // The part of a call that has arrived so far.

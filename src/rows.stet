@@ -1,7 +1,8 @@
 // A batch of shuffles, as a row for each plant and a lane for each shuffle.
-import ./measurements { Plot, Value, are_separate }
+import ./measurements { Value }
 import ./shuffle { shuffled }
 import ./study { Plant }
+import ./plot { Plot, are_separate }
 
 // This many shuffles run side by side, in the lanes of vector instructions.
 pub const batch_size = 16

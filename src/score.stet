@@ -4,7 +4,7 @@
 // Scores are exact fractions, so that rounding never decides which of two is higher.
 import big { Integer, Nat }
 import bitset { BitSet }
-import ./measurements { Plot }
+import ./plot { Plot }
 
 // A plot's mean is a fraction of its size. So each Integer in a Scorer or a Score is multiplied by
 // `scale`, which every plot's size divides.

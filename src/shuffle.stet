@@ -1,6 +1,7 @@
 // Deals a trait's measurements out again at random.
 import random
-import ./measurements { Plot, Value }
+import ./measurements { Value }
+import ./plot { Plot }
 
 // Returns what each plot's plants measure in the shuffle with this number. Each shuffle has a
 // generator of its own, so it doesn't depend on which others have run, or where.

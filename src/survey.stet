@@ -1,7 +1,7 @@
 // Scores every marker against the real measurements, and finds the peak.
-import ./measurements { Plot }
 import ./score { Score, Scorer }
 import ./study { Marker }
+import ./plot { Plot }
 
 // A marker, by its index in the study, and its LOD.
 pub data Scored { marker: Size, lod: F64 }

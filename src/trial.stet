@@ -4,12 +4,12 @@
 // marker's limits are worked out once, and a shuffle takes just additions and comparisons.
 // Neighboring markers differ in few plants, so each sum is updated from the one before.
 import bitset { BitSet }
-import ./measurements { Plot, are_separate }
 import ./rows { Lanes, batch_size, deal }
 import ./score { Limits, Span }
 import ./study { Marker, Study }
 import ./sums { PlantBits, total }
 import ./survey { ScoredIndex, Survey }
+import ./plot { Plot, are_separate }
 
 // How a shuffle's highest score, at any marker, compares with the real peak.
 pub type Outcome = below | tied | beat
