@@ -5,8 +5,8 @@ test "decimals add up exactly" {
 }
 
 test "readings of 15 digits keep them all, wherever the point is" (digits: Value, places: u8) {
-  readings = [digits, max_value].map(whole => Reading.of(try "{whole}e-{places % 23}".to_float()))
-  expect to_values(readings) == [digits, max_value]
+  readings = [digits, max_digits].map(whole => Reading.of(try "{whole}e-{places % 23}".to_float()))
+  expect to_values(readings) == [digits, max_digits]
 }
 
 test "any readings can be scaled" (readings: List<Reading?>) {
@@ -44,5 +44,5 @@ test "what only looks like a trait of means is taken as it's written" {
     "0.3333333333333333 0.6931471805599453",
   )
   readings = words.words().map(word => Reading.of(try word.to_float()))
-  expect to_values(readings) == to_digits(readings)
+  expect to_values(readings) == as_written(decimals.round(readings))
 }

@@ -1,5 +1,6 @@
 // Reads the lines of a call. README.md describes them.
-import ./measurements { Reading }
+import ./decimals { Reading }
+import ./measurements
 import ./names { Name, PlotName, first_invisible }
 import ./peaks { Dip }
 import ./study { Invalid, Study }
@@ -111,7 +112,7 @@ fn Reader.add_trait(edit self, words: [Str]) {
     fail Invalid { reason: "got {readings.size} measurements for {study.plant_count()} plants" }
   }
 
-  if measurements.are_too_small(readings) {
+  if decimals.are_too_small(readings) {
     fail Invalid {
       reason: "these measurements are too small to keep their digits, so use a smaller unit",
     }
