@@ -1,13 +1,13 @@
 import big { Integer }
-import ./measurements
 import ./model
+import ./request { Grouped }
 import ./samples { parse }
 
 // Returns the effect of each marker, if it's scored.
 fn effects_in(call: Str) -> List<Effect?> {
   request = parse("{call}\nscan")
-  scorer = Scorer(request.plots())
-  unit = measurements.unit(request.measured.readings)
+  Grouped { plots, unit } = request.grouped()
+  scorer = Scorer(plots)
   request.study.markers.map(marker => Effect(scorer, try scorer.score(marker.from_b), unit))
 }
 

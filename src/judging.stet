@@ -1,8 +1,8 @@
 // Judges every region on the trait's own shuffles, a turn at a time.
 import ./effect { Effect }
+import ./fraction { Fraction }
 import ./gauges { Gauges }
 import ./ladder { Climb, Ladder }
-import ./measurements
 import ./panel { Panel, Ruling }
 import ./regions { Region }
 import ./replies
@@ -12,7 +12,8 @@ import ./scan { Scan }
 import ./survey { Survey }
 import ./verdict { Verdict }
 
-pub data Findings { survey: Survey, regions: List<Region> }
+// What a call's setup has already worked out. `unit` is the value that a measurement of 1 became.
+pub data Findings { survey: Survey, regions: List<Region>, unit: Fraction }
 
 // A region's rung on the ladder, and the part of its line that's known before the first shuffle.
 data Entry { rung: Size, description: Text }
@@ -24,10 +25,9 @@ pub fn Judging.new(request: Request, findings: Findings) -> Judging {
   claim result.entries.size == findings.regions.size and result.panel.rule == request.settings.rule
   claim every region in 0..result.entries.size { result.ruling(region) is none }
 
-  Findings { survey, regions } = findings
+  Findings { survey, regions, unit } = findings
   markers = request.study.markers
   ladder = Ladder(Gauges(request.study, survey), regions.map(region => region.best))
-  unit = measurements.unit(request.measured.readings)
   entries = regions.map(region => {
     best = survey.scored[region.best]
     effect = Effect(survey.scorer, survey.rescore(markers, best), unit)

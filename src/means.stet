@@ -19,6 +19,15 @@ const last_three_digits = 1000
 // Takes a trait's readings and their rounded digits. Returns none unless the readings are long
 // decimals, and each of them is a mean in full.
 pub fn to_exact(readings: [Reading?], rounded: [Digits?]) -> List<Parts?>? {
+  // Each plant's parts are less than one in the 15th digit away from its own digits.
+  claim if result is some(exact) {
+    every plant, mean in exact {
+      if mean is some(parts) {
+        rounded.get(plant) is some(some(digits)) and is_near(digits, parts, parts_per_step)
+      }
+    }
+  }
+
   if are_whole(readings) or not are_long(rounded) { return none }
 
   var exact = List<Parts?>()

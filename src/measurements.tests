@@ -1,3 +1,5 @@
+fn to_values(readings: [Reading?]) -> List<Value?> { scaled(readings).values }
+
 test "decimals add up exactly" {
   [some(a), some(b), none, some(c)] =
     to_values([0.1, 0.2, none, 0.3]) else panic("a value was lost")
@@ -44,5 +46,6 @@ test "what only looks like a trait of means is taken as it's written" {
     "0.3333333333333333 0.6931471805599453",
   )
   readings = words.words().map(word => Reading.of(try word.to_float()))
-  expect to_values(readings) == as_written(decimals.round(readings))
+  expect to_values(readings)
+    == decimals.round(readings).digits.map(plant => plant.map(digits => Value(digits)))
 }

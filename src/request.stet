@@ -1,5 +1,6 @@
 // Reads the lines of a call. README.md describes them.
 import ./decimals { Reading }
+import ./fraction { Fraction }
 import ./measurements
 import ./names { Name, PlotName, first_invisible }
 import ./peaks { Dip }
@@ -26,10 +27,12 @@ pub data Settings {
   judge: Judge = :peak,
 }
 
-// Returns the measured plants, grouped by plot.
-pub fn Request.plots(self) -> List<Plot> {
-  spec values = measurements.to_values(@measured.readings)
-  claim every plot in result {
+// The measured plants, grouped by plot, and the value that a measurement of 1 became.
+pub data Grouped { plots: List<Plot>, unit: Fraction }
+
+pub fn Request.grouped(self) -> Grouped {
+  spec values = measurements.scaled(@measured.readings).values
+  claim every plot in result.plots {
     every at, plant in plot.plants {
       @study.plot_of.get(plant) == plot.name
         and plant < values.size
@@ -38,10 +41,11 @@ pub fn Request.plots(self) -> List<Plot> {
   }
 
   claim every plant, reading in @measured.readings {
-    reading is none or any plot in result { plot.plants.has(plant) }
+    reading is none or any plot in result.plots { plot.plants.has(plant) }
   }
 
-  group_by_plot(@study.plot_of, measurements.to_values(@measured.readings))
+  scaled = measurements.scaled(@measured.readings)
+  Grouped { plots: group_by_plot(@study.plot_of, scaled.values), unit: scaled.unit }
 }
 
 // The part of a call that has arrived so far.

@@ -15,11 +15,11 @@ pub fn parse(call: Str) -> Request {
 
 pub fn trial_of(call: Str, seed: u64) -> Trial {
   request = parse("{call}\nscan")
-  plots = request.plots()
+  plots = request.grouped().plots
   Trial(request.study, plots, Survey(request.study.markers, plots), seed)
 }
 
 pub fn gauges_of(call: Str) -> Gauges {
   request = parse("{call}\nscan")
-  Gauges(request.study, Survey(request.study.markers, request.plots()))
+  Gauges(request.study, Survey(request.study.markers, request.grouped().plots))
 }

@@ -2,7 +2,7 @@
 import ./judging { Findings }
 import ./regions
 import ./replies
-import ./request { Request }
+import ./request { Grouped, Request }
 import ./scan { Scan }
 import ./survey { Survey }
 import ./trial { Trial }
@@ -19,12 +19,12 @@ pub fn prepare(request: Request, seed: u64) -> Setup uses nothing {
   }
 
   Request { study, settings, .. } = request
-  plots = request.plots()
+  Grouped { plots, unit } = request.grouped()
   survey = Survey(study.markers, plots)
   promising = regions.promising(study.markers, survey.scored, settings.min_lod, settings.dip)
   scan = Scan(Trial(study, plots, survey, seed), settings.rule)
   opening = replies.opening(request, survey, promising, seed)
-  Setup { opening, scan, findings: Findings { survey, regions: promising } }
+  Setup { opening, scan, findings: Findings { survey, regions: promising, unit } }
 }
 
 // Calls that differ only in their settings for regions, `dip`, `min_lod` and `judge`, get the same
@@ -39,8 +39,8 @@ pub proof fn regions_dont_matter(a: Request, b: Request, seed: u64) {
 
 // The shuffles that a call is owed. Only claims use this.
 pub fn trial_for(request: Request, seed: u64) -> Trial uses nothing {
-  claim if succeeds { result.is_of(request.plots(), seed) }
+  claim if succeeds { result.is_of(request.grouped().plots, seed) }
 
-  plots = request.plots()
+  plots = request.grouped().plots
   Trial(request.study, plots, Survey(request.study.markers, plots), seed)
 }

@@ -3,7 +3,7 @@ import ./samples { parse }
 
 fn survey_of(call: Str) -> Survey {
   request = parse("{call}\nscan")
-  Survey(request.study.markers, request.plots())
+  Survey(request.study.markers, request.grouped().plots)
 }
 
 // The sum of squares is 17 around the mean, and 1 around the parents' means.
