@@ -1,14 +1,14 @@
 // Reads the lines of a call. README.md describes them.
 import ./decimals { Reading }
 import ./fraction { Fraction }
+import ./invalid { Invalid }
 import ./measurements
-import ./names { Name, PlotName, first_invisible }
+import ./names { Name, parse_name, parse_plot, refuse_invisible }
 import ./peaks { Dip }
-import ./study { Invalid, Study }
+import ./study { Study }
 import ./verdict { Alpha, Budget, Probability, Rule, max_budget }
 import ./plot { Plot, group_by_plot }
 
-const max_name_size = 64
 const bad_confirm = "confirm has to be a whole number from 1 to the budget"
 
 // A whole call, ready to scan.
@@ -96,7 +96,8 @@ fn Reader.add_plots(edit self, words: [Str]) {
 fn Reader.add_marker(edit self, words: [Str]) {
   edit study = @study else fail Invalid { reason: "send the plots first" }
   [name, chromosome, place, parents] = words else {
-    for word in words.first_items(2) { _ = parse_visible(word) }  // One may have joined two words.
+    // A word may be missing because an invisible space joined two, so name that mistake first.
+    for word in words.first_items(2) { refuse_invisible(word) }
     fail Invalid { reason: "expected marker NAME CHROMOSOME POSITION PARENTS" }
   }
 
@@ -215,27 +216,6 @@ fn parse_alpha(word: Str) -> Alpha? { Alpha.of(try Probability.read(word)) }
 fn parse_budget(word: Str) -> Budget? { Budget.of(try word.to_int()) }
 
 fn parse_dip(word: Str) -> Dip? { Dip.of(try parse_number(word)) }
-
-// Names come back in the replies, so they mustn't hold anything that could pass for a line break.
-fn parse_name(word: Str) -> Name {
-  name = parse_visible(word)
-  if word.size > max_name_size or word.chars.any(char => char.is_unsafe_to_print()) {
-    fail Invalid { reason: "a name has to be printable, and at most {max_name_size} bytes" }
-  }
-
-  name
-}
-
-fn parse_visible(word: Str) -> Name {
-  if Name.of(word) is some(name) { return name }
-  char = first_invisible(word) else panic("nothing else keeps a word from being a Name")
-  code = Int(char).hex(4).upper_ascii()
-  fail Invalid { reason: "a name can't hold the invisible character U+{code}" }
-}
-
-fn parse_plot(word: Str) -> PlotName {
-  PlotName.of(parse_name(word)) else fail Invalid { reason: "a plant's plot can't be {word}" }
-}
 
 fn parse_reading(word: Str) -> Reading? {
   claim if word == "NA" { succeeds and result is none } else { fails or result is not none }

@@ -13,6 +13,12 @@ pub fn parse(call: Str) -> Request {
   panic("the call has no scan line")
 }
 
+// Returns the reason that the reader gives for refusing a call.
+pub fn refusal(call: Str) -> Text {
+  _ = parse(call) catch invalid { return invalid.reason }
+  "accepted"
+}
+
 pub fn trial_of(call: Str, seed: u64) -> Trial {
   request = parse("{call}\nscan")
   plots = request.grouped().plots

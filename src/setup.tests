@@ -1,6 +1,6 @@
+import ./invalid { Invalid }
 import ./model
 import ./samples { parse }
-import ./study { Invalid }
 
 fn reply_to(call: Str) -> Text {
   Setup { opening, scan, .. } = prepare(parse("{call}scan budget=16 min_lod=0"), 1)

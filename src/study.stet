@@ -1,5 +1,6 @@
 // What is known about the plants before any trait is measured: their plots and their markers.
 import bitset { BitSet }
+import ./invalid { Invalid }
 import ./names { Name, PlotName }
 
 pub const max_plants = 5_000
@@ -21,9 +22,6 @@ pub type Study {
   pub readonly markers: List<Marker> = [],
   marker_names: Set<Text> = Set(),
 } where 1 <= plot_of.size <= max_plants
-
-// What's wrong with a caller's data, in words for the caller.
-pub data Invalid { reason: Text }
 
 pub fn Study.new(take plot_of: List<PlotName>) -> Study {
   if not (1 <= plot_of.size <= max_plants) {
