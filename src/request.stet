@@ -4,28 +4,15 @@ import ./fraction { Fraction }
 import ./invalid { Invalid }
 import ./measurements
 import ./names { Name, parse_name, parse_plot, refuse_invisible }
-import ./peaks { Dip }
+import ./numbers { parse_number, parse_reading }
+import ./settings { Settings, has_confirm_of, has_seed_of, parse_settings }
 import ./study { Study }
-import ./verdict { Alpha, Budget, Probability, Rule, max_budget }
 import ./plot { Plot, group_by_plot }
-
-const bad_confirm = "confirm has to be a whole number from 1 to the budget"
 
 // A whole call, ready to scan.
 pub data Request { study: Study, measured: Trait, settings: Settings }
 
 pub data Trait { name: Name, readings: List<Reading?> }
-
-// Whether only the highest peak gets a verdict, or every region too.
-pub type Judge = peak | regions
-
-pub data Settings {
-  seed: u64? = none,
-  rule: Rule = Rule {},
-  min_lod: F64 = 2.0,
-  dip: Dip = 4.0,
-  judge: Judge = :peak,
-}
 
 // The measured plants, grouped by plot, and the value that a measurement of 1 became.
 pub data Grouped { plots: List<Plot>, unit: Fraction }
@@ -148,89 +135,4 @@ fn Reader.finish(edit self, settings: Settings) -> Request {
   if study.markers.is_empty() { fail Invalid { reason: "send a marker before the scan" } }
   measured = @measured.take() else fail Invalid { reason: "send the trait before the scan" }
   Request { study, measured, settings }
-}
-
-fn parse_settings(words: [Str]) -> Settings {
-  // A seed or a `confirm` that the caller gives is the one that's kept.
-  claim if succeeds { has_seed_of(result, words) }
-  claim if succeeds { has_confirm_of(result, words) }
-
-  var settings = Settings {}, given = Set<Text>(), confirm: Budget = 1
-  for at, word in words {
-    invariant every done in words[..at] { done.cut('=').0 != "seed" or given.has("seed") }
-    invariant every done in words[..at] {
-      if done.cut('=') is ("confirm", some(value)) {
-        given.has("confirm") and value.to_int() == confirm
-      }
-    }
-
-    invariant confirm == 1 or any done in words[..at] { done.cut('=').0 == "confirm" }
-
-    (name, some(value)) = word.cut('=') else fail Invalid { reason: "expected SETTING=VALUE" }
-    match name {
-      "seed" => settings.seed = value.to_u64()
-        else fail Invalid { reason: "seed has to be a whole number from 0 to 2^64 - 1" }
-      "alpha" => settings.rule.alpha = parse_alpha(value)
-        else fail Invalid { reason: "alpha has to be between 0 and 1, with at most 9 places" }
-      "budget" => settings.rule.budget = parse_budget(value)
-        else fail Invalid { reason: "budget has to be a whole number from 1 to {max_budget}" }
-      "min_lod" => settings.min_lod = parse_number(value)
-        else fail Invalid { reason: "min_lod has to be a number" }
-      "dip" => settings.dip = parse_dip(value)
-        else fail Invalid { reason: "dip has to be a finite number, at least 1.5" }
-      "judge" => settings.judge = Judge.from_name(value)
-        else fail Invalid { reason: "judge has to be peak or regions" }
-      "confirm" => confirm = parse_budget(value) else fail Invalid { reason: bad_confirm }
-      else => fail Invalid {
-        reason: "the settings are seed, alpha, budget, min_lod, dip, judge and confirm",
-      }
-    }
-
-    if not given.add(name) { fail Invalid { reason: "{name} is set twice" } }
-  }
-
-  // The budget may be written after it.
-  if confirm > settings.rule.budget { fail Invalid { reason: bad_confirm } }
-  settings.rule.confirm = confirm
-  settings
-}
-
-spec fn has_seed_of(settings: Settings, words: [Str]) -> Bool {
-  every word in words {
-    if word.cut('=') is ("seed", some(value)) {
-      settings.seed is not none and settings.seed == value.to_u64()
-    }
-  }
-}
-
-// It's the caller's number, or 1 if she gave none.
-spec fn has_confirm_of(settings: Settings, words: [Str]) -> Bool {
-  (settings.rule.confirm == 1 or any word in words { word.cut('=').0 == "confirm" })
-    and every word in words {
-      if word.cut('=') is ("confirm", some(value)) { value.to_int() == settings.rule.confirm }
-    }
-}
-
-fn parse_alpha(word: Str) -> Alpha? { Alpha.of(try Probability.read(word)) }
-
-fn parse_budget(word: Str) -> Budget? { Budget.of(try word.to_int()) }
-
-fn parse_dip(word: Str) -> Dip? { Dip.of(try parse_number(word)) }
-
-fn parse_reading(word: Str) -> Reading? {
-  claim if word == "NA" { succeeds and result is none } else { fails or result is not none }
-  claim if succeeds and result is some(reading) {
-    word.to_float() is some(number) and number == reading
-  }
-
-  claim if word.to_float() is some(number) and number.abs() <= 999_999_999_999_999.0 { succeeds }
-
-  if word == "NA" { return none }
-  if parse_number(word) is some(number) and Reading.of(number) is some(reading) { return reading }
-  fail Invalid { reason: "a measurement has to be NA, or a number under 1e15 in size" }
-}
-
-fn parse_number(word: Str) -> F64? {
-  number = try word.to_float()
-  if number.is_finite() { number } else { none }
 }

@@ -11,7 +11,7 @@ pub const max_budget = 10_000_000
 
 pub type Probability = Decimal(9)
 pub type Alpha = Probability where 0 < it < 1
-pub type Budget = Int where 1 <= it <= max_budget
+pub type Shuffles = Int where 1 <= it <= max_budget  // how many a caller can ask for
 pub type Count = Int where 0 <= it <= max_budget
 
 pub data Tally { shuffles: Count = 0, beat: Count = 0, tied: Count = 0 }
@@ -21,7 +21,7 @@ pub type Verdict = linked | hopeless | undecided
 
 // A trait is linked if its p-value is under `alpha`. It gets at most `budget` shuffles, and a link
 // takes at least `confirm`.
-pub data Rule { alpha: Alpha = 0.05, budget: Budget = 100_000, confirm: Budget = 1 }
+pub data Rule { alpha: Alpha = 0.05, budget: Shuffles = 100_000, confirm: Shuffles = 1 }
   where confirm <= budget
 
 // Returns none if the trait needs another shuffle.

@@ -94,7 +94,7 @@ test "a long scan is decided at exactly the right counts" {
 
 test "the whole-number shortcuts give the formula's answer at any size" (
   alpha: Alpha,
-  shuffles: Budget,
+  shuffles: Shuffles,
 ) {
   p = F64(alpha.units) / 1e9
   error = (F64(shuffles) * p * (1.0 - p)).sqrt()
@@ -108,7 +108,7 @@ test "the whole-number shortcuts give the formula's answer at any size" (
 // A panel relies on this, since it asks only about the strongest and the weakest open scores.
 test "as hits grow, a verdict goes from linked to undecided to hopeless, and never back" (
   alpha: Alpha,
-  shuffles: Budget,
+  shuffles: Shuffles,
 ) {
   rule = Rule { alpha, budget: shuffles }
   order: List<Verdict?> = [:linked, :undecided, :hopeless]
