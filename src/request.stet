@@ -5,9 +5,9 @@ import ./invalid { Invalid }
 import ./measurements
 import ./names { Name, parse_name, parse_plot, refuse_invisible }
 import ./numbers { parse_number, parse_reading }
+import ./plot { Plot, group_by_plot }
 import ./settings { Settings, has_confirm_of, has_seed_of, parse_settings }
 import ./study { Study }
-import ./plot { Plot, group_by_plot }
 
 // A whole call, ready to scan.
 pub data Request { study: Study, measured: Trait, settings: Settings }
@@ -42,19 +42,9 @@ pub fn Reader.new() -> Reader { Reader {} }
 
 // Takes the call's next line, and returns the request if that line completes it.
 pub fn Reader.add_line(edit self, bytes: [u8]) -> Request? uses nothing {
-  // Only a trait line changes the trait, and a scan line hands it over with that line's seed and
-  // `confirm`.
   claim if succeeds {
     bytes.utf8() is some(text)
-      and if result is some(request) {
-        has_seed_of(request.settings, without_mark(text).words().list()[1..])
-          and has_confirm_of(request.settings, without_mark(text).words().list()[1..])
-          and identical(some(request.measured), old @measured)
-      } else {
-        identical(@measured, old @measured)
-          or (without_mark(text).words().list().first() == "trait"
-            and is_trait_of(@measured, without_mark(text).words().list()[1..]))
-      }
+      and follows_line(without_mark(text).words().list(), old @measured, @measured, result)
   }
 
   line = without_mark(bytes.utf8() else fail Invalid { reason: "a line has to be UTF-8" })
@@ -70,6 +60,18 @@ pub fn Reader.add_line(edit self, bytes: [u8]) -> Request? uses nothing {
   }
 
   none
+}
+
+// Only a trait line changes the trait, and a scan line hands it over with that line's seed and
+// `confirm`.
+spec fn follows_line(words: [Str], before: Trait?, after: Trait?, finished: Request?) -> Bool {
+  if finished is some(request) {
+    has_seed_of(request.settings, words[1..])
+      and has_confirm_of(request.settings, words[1..])
+      and identical(some(request.measured), before)
+  } else {
+    identical(after, before) or (words.first() == "trait" and is_trait_of(after, words[1..]))
+  }
 }
 
 // A spreadsheet starts a file with a byte order mark, and a call may be joined from several files.
