@@ -1,8 +1,9 @@
 import random
 import ./model
+import ./ruling_model { ruling_alone }
 import ./samples { parse }
 import ./setup { Setup, prepare }
-import ./verdict { Alpha, Rule, Tally }
+import ./verdict { Alpha, Rule }
 
 // Returns the regions' markers, and the lines of all the turns, which have this many batches each.
 fn judge(call: Str, seed: u64, batches: Int) -> (List<Size>, List<Text>, Scan) {
@@ -26,22 +27,7 @@ fn brief(line: Str) -> Text {
   line.words().filter(word => not hidden.has(word.cut('=').0)).join(" ")
 }
 
-// Judges one score by itself, given each shuffle's highest.
-fn ruling_alone(score: model.Fraction, highest: [model.Fraction], rule: Rule) -> Ruling {
-  var tally = Tally {}
-  for lucky in highest {
-    tally.shuffles += 1
-    if lucky.compare(score) > 0 { tally.beat += 1 }
-    if lucky.compare(score) == 0 { tally.tied += 1 }
-    verdict = Rule { ..rule, confirm: 1 }.verdict(tally) else continue
-    if verdict is :linked and tally.shuffles < rule.confirm { continue }
-    return Ruling { verdict, tally }
-  }
-
-  panic("the shuffles outlast the budget")
-}
-
-// The lines that the ticket asks for, if a turn has this many shuffles.
+// The lines that README.md describes, if a turn has this many shuffles.
 fn model_lines(regions: [(Size, Ruling)], trait_shuffles: Int, turn: Int) -> List<Text> {
   most = max(trait_shuffles, regions.map(((_, ruling)) => ruling.tally.shuffles).max() else 0)
   var lines = List<Text>()
@@ -74,15 +60,17 @@ fn expect_model_lines(plants: [model.Plant], call: Str, seed: u64) {
   batches = rng.between(1, 3)
   highest = List.filled_by(rule.budget, number => model.highest(plants, seed, number))
   scores = model.explained(plants)
+  peak = model.peak(plants) else panic("it's testable")
   for confirm in [1, rng.between(1, rule.budget), rule.budget] {
     rule.confirm = confirm
     settings = "alpha={rule.alpha} budget={rule.budget} confirm={confirm} min_lod={min_lod}"
     (markers, lines, scan) = judge("{call}scan {settings}", seed, batches)
     regions = markers.map(marker => {
-      (marker, ruling_alone(scores[marker] else panic("a region is scored"), highest, rule))
+      score = scores[marker] else panic("a region is scored")
+      (marker, ruling_alone(highest, rule, lucky => lucky.compare(score)))
     })
 
-    whole = ruling_alone(model.peak(plants) else panic("it's testable"), highest, rule)
+    whole = ruling_alone(highest, rule, lucky => lucky.compare(peak))
     expect scan.verdict() == whole.verdict and scan.tally == whole.tally
     expect lines == model_lines(regions, whole.tally.shuffles, batches * batch_size)
   }

@@ -1,20 +1,6 @@
 import random
+import ./ruling_model { ruling_alone }
 import ./verdict { Alpha }
-
-// Judges one rung by itself, as a trait is judged.
-fn ruling_alone(rung: Size, places: [Place], rule: Rule) -> Ruling {
-  var tally = Tally {}
-  for place in places {
-    tally.shuffles += 1
-    if place > 2 * rung + 1 { tally.beat += 1 }
-    if place == 2 * rung + 1 { tally.tied += 1 }
-    verdict = Rule { ..rule, confirm: 1 }.verdict(tally) else continue
-    if verdict is :linked and tally.shuffles < rule.confirm { continue }
-    return Ruling { verdict, tally }
-  }
-
-  panic("the places outlast the budget")
-}
 
 test "each rung gets the ruling that it would get alone, as soon as it would" (seed: u64) {
   var rng = random.new(seed)
@@ -24,7 +10,7 @@ test "each rung gets the ruling that it would get alone, as soon as it would" (s
   rungs = rng.below(30)
   reach = rng.between(1, 2 * rungs + 1)
   places = List.filled_by(rule.budget, _ => Place(min(rng.below(reach), rng.below(reach))))
-  alone = List.filled_by(rungs, rung => ruling_alone(rung, places, rule))
+  alone = List.filled_by(rungs, rung => ruling_alone(places, rule, place => place - (2 * rung + 1)))
 
   var panel = Panel(rungs, rule)
   for at, place in places {
