@@ -1,7 +1,7 @@
 import random
 import ./model
 import ./ruling_model { ruling_alone }
-import ./samples { parse }
+import ./samples { brief, parse }
 import ./setup { Setup, prepare }
 import ./verdict { Alpha, Rule }
 
@@ -17,14 +17,9 @@ fn judge(call: Str, seed: u64, batches: Int) -> (List<Size>, List<Text>, Scan) {
 
   (
     findings.regions.map(region => findings.survey.scored[region.best].marker),
-    lines.lines().map(line => brief(line)),
+    lines.lines().map(line => brief(line, ["effect", "explained"])),
     turn.scan,
   )
-}
-
-fn brief(line: Str) -> Text {
-  hidden = ["chromosome", "position", "lod", "effect", "explained", "p_low", "p_high"]
-  line.words().filter(word => not hidden.has(word.cut('=').0)).join(" ")
 }
 
 // The lines that README.md describes, if a turn has this many shuffles.

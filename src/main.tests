@@ -2,6 +2,7 @@
 import tasks
 import server/scenarios { checkpoint, send_sigterm, wait, write_bytes, write_bytes_until }
 import ./model
+import ./samples { brief }
 
 fn with_server(scenario: fn()) {
   scenarios.run(main, settings: ["--listen", "127.0.0.1:8090", "--workers", "2"], scenario)
@@ -281,15 +282,6 @@ test "a smaller dip finds another peak, and changes no other line" with scenario
   })
 }
 
-test "a bad dip is a bad request" with scenarios {
-  with_server(() => {
-    for settings in ["dip=1.4", "dip=deep", "dip=Infinity", "dip=4 dip=4"] {
-      [line] = scan_row(row("S"), settings) else panic("a refusal is one line")
-      expect line.starts_with("error bad_request line 4: dip ")
-    }
-  })
-}
-
 // The same twenty plants, with a marker on each of four chromosomes.
 const four_markers: List<Text> = [
   "marker s 1 0 AAAAAAAAAABBBBBBBBBB\n",
@@ -298,13 +290,13 @@ const four_markers: List<Text> = [
   "marker z 4 0 ABABABABABABABABABAB\n",
 ]
 
-// Returns the lines that follow the regions, without their markers' places, LODs and ranges of p.
+// Returns the lines that follow the regions, in brief.
 fn rulings_in(reply: [Text]) -> List<Text> {
-  hidden = ["chromosome", "position", "lod", "p_low", "p_high"]
-  reply[2..]
-    .filter(line => not line.starts_with("region "))
-    .map(line => line.words().filter(word => not hidden.has(word.cut('=').0)).join(" "))
+  reply[2..].filter(line => not line.starts_with("region ")).map(line => brief(line))
 }
+
+// Returns a reply's last line, in brief.
+fn verdict_in(reply: [Text]) -> Text { brief(reply.last() else panic("a reply has a last line")) }
 
 const z_hopeless = "judged hopeless marker=z effect=1 explained=0.2 shuffles=3 beat=3 tied=0"
 const s_linked = "judged linked marker=s effect=20 explained=92.4 shuffles=242 beat=0 tied=0"
@@ -389,15 +381,6 @@ test "regions are judged with plots, a zero, a missing plant and ties" with scen
   })
 }
 
-test "a bad judge is a bad request" with scenarios {
-  with_server(() => {
-    for settings in ["judge=all", "judge=", "judge=Regions", "judge=peak judge=peak"] {
-      [line] = scan_row(row("S"), settings) else panic("a refusal is one line")
-      expect line.starts_with("error bad_request line 4: judge ")
-    }
-  })
-}
-
 test "links are shuffled on to confirm, and a hopeless region isn't" with scenarios {
   with_server(() => {
     reply = scan_row(four_markers, "judge=regions min_lod=0 confirm=1000")
@@ -456,7 +439,7 @@ test "a confirm that every link already has changes nothing" with scenarios {
 // Returns how the close case ends at this alpha. Its one region has to end the same way.
 fn ending_at(alpha: Str, settings: Str) -> Text {
   text = close_case("{settings} min_lod=0").replace("alpha=0.1", "alpha={alpha}")
-  ending = rulings_in(call("a", text)).last() else panic("a reply has a last line")
+  ending = verdict_in(call("a", text))
   judged = rulings_in(call("b", text.replace("scan", "scan judge=regions")))
   (verdict, counts) = ending.trim_prefix("verdict ").cut(' ')
   expect judged.has("judged {verdict} marker=m effect=3 explained=77.1 {counts else ""}")
@@ -475,21 +458,28 @@ test "a link that has lost its support at confirm goes on until it has it again"
   })
 }
 
-test "a bad confirm is a bad request" with scenarios {
+test "a bad dip, judge or confirm is a bad request that names it" with scenarios {
   with_server(() => {
-    for settings in [
-      "confirm=0",
-      "confirm=1.5",
-      "confirm=",
-      "confirm=5 confirm=5",
+    expect_refused("dip", ["dip=1.4", "dip=deep", "dip=Infinity", "dip=4 dip=4"])
+    expect_refused("judge", ["judge=all", "judge=", "judge=Regions", "judge=peak judge=peak"])
+    expect_refused("confirm", ["confirm=0", "confirm=1.5", "confirm=", "confirm=5 confirm=5"])
+    expect_refused("confirm", [
       "confirm=100001",
       "confirm=301 budget=300",
       "budget=300 confirm=301",
-    ] {
-      [line] = scan_row(row("S"), settings) else panic("a refusal is one line")
-      expect line.starts_with("error bad_request line 4: confirm ")
-    }
+    ])
+  })
+}
 
+fn expect_refused(name: Str, choices: [Str]) {
+  for settings in choices {
+    [line] = scan_row(row("S"), settings) else panic("a refusal is one line")
+    expect line.starts_with("error bad_request line 4: {name} ")
+  }
+}
+
+test "confirm can be over the default budget, if the call's own is higher" with scenarios {
+  with_server(() => {
     expect scan_row(row("Z"), "confirm=100001 budget=200000") == scan_row(row("Z"), "budget=200000")
   })
 }
@@ -502,8 +492,7 @@ fn means_in_full(totals: [Int], count: Int, exponent: Str = "") -> Text {
 // Returns the `verdict` line's counts for a trait in one plot, with one marker.
 fn verdict_on(parents: Str, measured: Str) -> Text {
   study = "plots{" p".repeat(parents.size)}\nmarker m 1 0 {parents}"
-  reply = call("a", "{study}\ntrait t {measured}\nscan seed=1\n")
-  rulings_in(reply).last() else panic("a reply has a last line")
+  verdict_in(call("a", "{study}\ntrait t {measured}\nscan seed=1\n"))
 }
 
 test "means of three scores get the verdict of their totals" with scenarios {
@@ -580,7 +569,8 @@ test "a plot that's marked as missing is refused, and one with a name like it is
     }
 
     for name in ["nanjing", "NA1", "0", "süd", "北"] {
-      expect rulings_in(scan_with_plot(name)) == ["verdict linked shuffles=756 beat=8 tied=5"]
+      [_, _, verdict] = scan_with_plot(name) else panic("only a verdict follows the peak")
+      expect brief(verdict) == "verdict linked shuffles=756 beat=8 tied=5"
     }
   })
 }
@@ -627,7 +617,7 @@ test "the six plants in README.md have one region, and are hopeless" with scenar
     expect reply[0].contains(" measured=5 missing=1 ")
     expect reply.filter(line => line.starts_with("region "))
       == ["region marker=m1 chromosome=chr1 position=0 lod=2.935 from=0 to=12.5"]
-    expect rulings_in(reply) == ["verdict hopeless shuffles=116 beat=0 tied=19"]
+    expect reply.size == 4 and verdict_in(reply) == "verdict hopeless shuffles=116 beat=0 tied=19"
     expect rulings_in(call("b", "{six_plants} judge=regions\n")) == [
       "judged hopeless marker=m1 effect=5.68571 explained=96.6 shuffles=116 beat=0 tied=19",
       "summary shuffles=116 linked=0 hopeless=1 undecided=0",
@@ -661,7 +651,7 @@ test "the trait may come before the markers" with scenarios {
   with_server(() => {
     reply = call("a", "plots n n n n\ntrait t 1 2 5 6\nmarker m 1 0 AABB\nscan seed=1\n")
     expect reply[1] == "peak marker=m chromosome=1 position=0 lod=2.461"
-    expect rulings_in(reply) == ["verdict hopeless shuffles=21 beat=0 tied=7"]
+    expect reply.size == 4 and verdict_in(reply) == "verdict hopeless shuffles=21 beat=0 tied=7"
   })
 }
 
@@ -670,7 +660,7 @@ test "one huge measurement rounds the others, even from another plot" with scena
     study = "plots a a a a b\nmarker m 1 0 AABBA"
     reply = call("a", "{study}\ntrait t 0.1 0.2 0.6 0.9 1e14\nscan seed=1\n")
     expect reply[1] == "peak marker=m chromosome=1 position=0 lod=Infinity"
-    expect rulings_in(reply) == ["verdict hopeless shuffles=21 beat=0 tied=7"]
+    expect reply.size == 4 and verdict_in(reply) == "verdict hopeless shuffles=21 beat=0 tied=7"
   })
 }
 

@@ -29,3 +29,11 @@ pub fn gauges_of(call: Str) -> Gauges {
   request = parse("{call}\nscan")
   Gauges(request.study, Survey(request.study.markers, request.grouped().plots))
 }
+
+// Returns a reply's line without its marker's place and LOD, its range of p, or these other fields.
+pub fn brief(line: Str, others: [Str] = []) -> Text {
+  hidden = ["chromosome", "position", "lod", "p_low", "p_high"]
+  line.words()
+    .filter(word => not hidden.has(word.cut('=').0) and not others.has(word.cut('=').0))
+    .join(" ")
+}
