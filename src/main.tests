@@ -3,14 +3,18 @@ import tasks
 import server/scenarios { checkpoint, send_sigterm, wait, write_bytes, write_bytes_until }
 import ./model
 import ./samples { brief }
+import ./scenes/helpers {
+  close_case, eight_plants, four_markers, r_linked, row, rulings_in, s_linked, scan_row, strong,
+  trait_linked, verdict_in, weak, z_hopeless,
+}
 
-fn with_server(scenario: fn()) {
+pub fn with_server(scenario: fn()) {
   scenarios.run(main, settings: ["--listen", "127.0.0.1:8090", "--workers", "2"], scenario)
 }
 
 // Sends text on the named connection, and returns the lines that arrive before the server closes
 // it.
-fn call(connection: Str, text: [u8]) -> List<Text> {
+pub fn call(connection: Str, text: [u8]) -> List<Text> {
   reply = write_bytes_until(connection, text, 30s, _ => false)
   expect reply.is_closed()
   reply.bytes().utf8_lossy().lines().map(line => "{line}")
@@ -41,16 +45,6 @@ test "a call reports its peak, its regions and the markers that it couldn't scor
   })
 }
 
-// Thirty plants in two plots.
-const field = """
-  plots n n n n n n n n n n n n n n n s s s s s s s s s s s s s s s
-  marker m1 1 0 AAAAAAABBBBBBBBAAAAAAAABBBBBBB
-  marker m2 2 0 ABABABABABABABABABABABABABABAB
-
-  """
-const strong = field + "trait depth 1 2 1 3 2 1 2 7 8 9 7 8 9 8 NA 4 5 4 3 4 5 4 3 9 9 8 9 8 9 9\n"
-const weak = field + "trait wilting 0 1 2 2 1 0 1 1 0 2 2 0 1 1 1 3 4 4 3 3 4 4 3 NA 3 4 4 3 4 3\n"
-
 test "a strong trait is linked, a weak one stops early, and a small budget decides nothing"
     with scenarios {
   with_server(() => {
@@ -75,11 +69,6 @@ test "a verdict on a field of real size has the plain model's counts" with scena
       "verdict undecided shuffles=20 beat={beat} tied={tied} "
     )
   })
-}
-
-// Its p-value is exactly 0.1, so no number of shuffles can decide it.
-fn close_case(settings: Str) -> Text {
-  "plots n n n n n n\nmarker m 1 0 AAABBB\ntrait t 1 2 3 4 5 6\nscan alpha=0.1 {settings}\n"
 }
 
 test "a call without a seed gets a fresh one, which repeats it" with scenarios {
@@ -177,24 +166,6 @@ test "a call has ten minutes to arrive, however steadily it comes" with scenario
   })
 }
 
-test "of markers that tie, the peak names the first sent and the region the lowest" with scenarios {
-  with_server(() => {
-    study = "plots n n n n\nmarker first 1 9 AABB\nmarker lowest 1 2 BBAA\nmarker last 1 5 AABB"
-    expect call("a", "{study}\ntrait depth 1 2 5 6\nscan seed=1\n")[1..3] == [
-      "peak marker=first chromosome=1 position=9 lod=2.461",
-      "region marker=lowest chromosome=1 position=2 lod=2.461 from=2 to=9",
-    ]
-  })
-}
-
-test "of markers that tie at one position, a region names the first sent" with scenarios {
-  with_server(() => {
-    study = "plots n n n n\nmarker weak 1 0 ABAB\nmarker first 1 0 AABB\nmarker last 1 -0 BBAA"
-    expect call("a", "{study}\ntrait depth 1 2 5 6\nscan seed=1\n")[2]
-      == "region marker=first chromosome=1 position=0 lod=2.461 from=0 to=0"
-  })
-}
-
 test "a shutdown doesn't wait for a caller who hasn't begun" with scenarios {
   with_server(() => {
     _ = write_bytes("a", "", 1s)
@@ -204,104 +175,6 @@ test "a shutdown doesn't wait for a caller who hasn't begun" with scenarios {
     expect checkpoint().at - since.at < 1000
   })
 }
-
-// Markers for twenty plants that measure 1 to 10 and then 21 to 30.
-table parents_of(kind: Str) -> Str {
-  "S"  => "AAAAAAAAAABBBBBBBBBB"  // LOD 11.180
-  "M"  => "AAAAAAAAABBBBBBBBBBB"  // 7.781
-  "L"  => "BAAAAAAAAABBBBBBBBBB"  // 4.978
-  "K"  => "AAAAAABBBBBBBBBBBBBB"  // 3.666
-  "Z"  => "ABABABABABABABABABAB"  // 0.010
-  else => "AAAAAAAAAAAAAAAAAAAA"  // skipped
-}
-
-// Returns the lines for markers of these kinds, on one chromosome at 0, 10, 20 and so on.
-fn row(kinds: Str) -> List<Text> {
-  words = kinds.words().list()
-  List.filled_by(words.size, at => "marker m{at} 1 {10 * at} {parents_of(words[at])}\n")
-}
-
-fn scan_row(markers: [Text], settings: Str = "") -> List<Text> {
-  measured = "trait t 1 2 3 4 5 6 7 8 9 10 21 22 23 24 25 26 27 28 29 30"
-  call("a", "plots{" n".repeat(20)}\n{markers.join("")}{measured}\nscan seed=1 {settings}\n")
-}
-
-// Returns each region of a reply as "position (from, to)".
-fn regions_in(reply: [Text]) -> List<Text> {
-  reply.filter(line => line.starts_with("region ")).map(line => {
-    values = line.words().filter_map(word => word.cut('=').1)
-    "{values[2]} ({values[4]}, {values[5]})"
-  })
-}
-
-test "each separate peak gets a region, if it reaches min_lod" with scenarios {
-  with_server(() => {
-    markers = row("Z S Z Z M Z")
-    expect scan_row(markers)[1..] == [
-      "peak marker=m1 chromosome=1 position=10 lod=11.180",
-      "region marker=m1 chromosome=1 position=10 lod=11.180 from=0 to=20",
-      "region marker=m4 chromosome=1 position=40 lod=7.781 from=30 to=50",
-      "verdict linked shuffles=242 beat=0 tied=0 p_low=0 p_high=0.049952262",
-    ]
-    expect scan_row(markers.reversed()) == scan_row(markers)
-    expect regions_in(scan_row(markers, "min_lod=8")) == ["10 (0, 20)"]
-  })
-}
-
-test "a peak needs a dip on the way to each position that outranks it" with scenarios {
-  with_server(() => {
-    expect regions_in(scan_row(row("Z S L M Z"))) == ["10 (0, 20)"]
-    expect regions_in(scan_row(row("S Z S"))) == ["0 (0, 10)", "20 (10, 20)"]
-    expect regions_in(scan_row(row("S M S"))) == ["0 (0, 20)"]
-    expect regions_in(scan_row(row("S Z L K M Z"))) == ["0 (0, 10)", "40 (30, 50)"]
-  })
-}
-
-test "only a position's best scored marker can make a dip" with scenarios {
-  with_server(() => {
-    expect regions_in(scan_row(row("S Z M"))) == ["0 (0, 10)", "20 (10, 20)"]
-    expect regions_in(scan_row(row("S Z M") + ["marker extra 1 10 {parents_of("L")}\n"]))
-      == ["0 (0, 10)"]
-    expect regions_in(scan_row(row("S skipped S"))) == ["0 (0, 20)"]
-    expect regions_in(scan_row(row("S skipped Z skipped M"))) == ["0 (0, 20)", "40 (20, 40)"]
-  })
-}
-
-test "a chromosome is cut at the first of the lowest positions between two peaks" with scenarios {
-  with_server(() => {
-    expect regions_in(scan_row(row("S Z K Z L"))) == ["0 (0, 10)", "40 (10, 40)"]
-  })
-}
-
-test "a smaller dip finds another peak, and changes no other line" with scenarios {
-  with_server(() => {
-    markers = row("Z S L M Z")
-    finer = scan_row(markers, "dip={each("2", "1.5")}")
-    expect regions_in(finer) == ["10 (0, 20)", "30 (20, 40)"]
-    expect finer.filter(line => not line.starts_with("region marker=m3 ")) == scan_row(markers)
-  })
-}
-
-// The same twenty plants, with a marker on each of four chromosomes.
-const four_markers: List<Text> = [
-  "marker s 1 0 AAAAAAAAAABBBBBBBBBB\n",
-  "marker r 2 0 BBBBBBBBBAAAAAAAAAAA\n",
-  "marker v 3 0 AAAABBBBBBBBBBBBBBBB\n",
-  "marker z 4 0 ABABABABABABABABABAB\n",
-]
-
-// Returns the lines that follow the regions, in brief.
-fn rulings_in(reply: [Text]) -> List<Text> {
-  reply[2..].filter(line => not line.starts_with("region ")).map(line => brief(line))
-}
-
-// Returns a reply's last line, in brief.
-fn verdict_in(reply: [Text]) -> Text { brief(reply.last() else panic("a reply has a last line")) }
-
-const z_hopeless = "judged hopeless marker=z effect=1 explained=0.2 shuffles=3 beat=3 tied=0"
-const s_linked = "judged linked marker=s effect=20 explained=92.4 shuffles=242 beat=0 tied=0"
-const r_linked = "judged linked marker=r effect=-19.0909 explained=83.3 shuffles=242 beat=0 tied=0"
-const trait_linked = "verdict linked shuffles=242 beat=0 tied=0"
 
 test "every region is judged, and the reply's other lines stay as they are" with scenarios {
   with_server(() => {
@@ -355,14 +228,6 @@ test "an effect is in the trait's own unit" with scenarios {
     expect rulings_in(reply)[2] == r_linked.replace("-19.0909", effect)
   })
 }
-
-const eight_plants = """
-  plots n n n n s s s s
-  marker a 1 0 AABBABBB
-  marker b 2 0 BBAABBBA
-  trait t 0 2 6 8 100 103 NA 105
-  scan seed=1 judge=regions
-  """
 
 test "regions are judged with plots, a zero, a missing plant and ties" with scenarios {
   with_server(() => {
@@ -583,22 +448,6 @@ test "an invisible character can't make a new plot" with scenarios {
       expect call("a", "plots p{hidden} {rest}")
         == ["error bad_request line 1: a name can't hold the invisible character {code}"]
     }
-  })
-}
-
-test "a distant gene with a LOD under dip gets a region only once dip is lowered" with scenarios {
-  with_server(() => {
-    markers = [
-      "marker s 1 0 {parents_of("S")}\n",
-      "marker z 1 50 {parents_of("Z")}\n",
-      "marker k 1 100 {parents_of("K")}\n",
-    ]
-    expect regions_in(scan_row(markers, "judge=regions")) == ["0 (0, 50)"]
-
-    finer = scan_row(markers, "judge=regions dip=3")
-    expect regions_in(finer) == ["0 (0, 50)", "100 (50, 100)"]
-    expect finer[5].starts_with("judged linked marker=k chromosome=1 position=100 lod=3.666 ")
-    expect finer[5].contains(" shuffles=242 beat=0 tied=0 ")
   })
 }
 
