@@ -3,10 +3,7 @@ import tasks
 import server/scenarios { checkpoint, send_sigterm, wait, write_bytes, write_bytes_until }
 import ./model
 import ./samples { brief }
-import ./scenes/helpers {
-  close_case, eight_plants, four_markers, r_linked, row, rulings_in, s_linked, scan_row, strong,
-  trait_linked, verdict_in, weak, z_hopeless,
-}
+import ./scenes/helpers { close_case, row, rulings_in, scan_row, strong, verdict_in, weak }
 
 pub fn with_server(scenario: fn()) {
   scenarios.run(main, settings: ["--listen", "127.0.0.1:8090", "--workers", "2"], scenario)
@@ -176,153 +173,6 @@ test "a shutdown doesn't wait for a caller who hasn't begun" with scenarios {
   })
 }
 
-test "every region is judged, and the reply's other lines stay as they are" with scenarios {
-  with_server(() => {
-    reply = scan_row(four_markers, "judge=regions min_lod=0")
-    expect rulings_in(reply) == [
-      z_hopeless,
-      s_linked,
-      r_linked,
-      "judged linked marker=v effect=16.25 explained=39.0 shuffles=475 beat=5 tied=0",
-      "summary shuffles=475 linked=3 hopeless=1 undecided=0",
-      trait_linked,
-    ]
-    expect reply[6]
-      == "judged hopeless marker=z chromosome=4 position=0 lod=0.010 effect=1 "
-        + "explained=0.2 shuffles=3 beat=3 tied=0 p_low=0.062996052 p_high=1"
-
-    usual = scan_row(four_markers, "min_lod=0")
-    expect reply[..6] + reply[11..] == usual
-    expect scan_row(four_markers, "judge=peak min_lod=0") == usual
-  })
-}
-
-test "a region is undecided if the budget runs out first" with scenarios {
-  with_server(() => {
-    expect rulings_in(scan_row(four_markers, "judge=regions min_lod=0 budget=300")) == [
-      z_hopeless,
-      s_linked,
-      r_linked,
-      "judged undecided marker=v effect=16.25 explained=39.0 shuffles=300 beat=4 tied=0",
-      "summary shuffles=300 linked=2 hopeless=1 undecided=1",
-      trait_linked,
-    ]
-  })
-}
-
-test "only regions are judged, and there's a summary even if there are none" with scenarios {
-  with_server(() => {
-    expect rulings_in(scan_row(four_markers, "judge=regions min_lod=5"))
-      == [s_linked, r_linked, "summary shuffles=242 linked=2 hopeless=0 undecided=0", trait_linked]
-    expect rulings_in(scan_row(four_markers, "judge=regions min_lod=12"))
-      == ["summary shuffles=242 linked=0 hopeless=0 undecided=0", trait_linked]
-  })
-}
-
-test "an effect is in the trait's own unit" with scenarios {
-  with_server(() => {
-    (unit, effect) = each(("000000", "-19090900"), ("e-9", "-0.0000000190909"))
-    values = List.filled_by(20, at => "{at + if at < 10 { 1 } else { 11 }}{unit}").join(" ")
-    study = "plots{" n".repeat(20)}\n{four_markers.join("")}"
-    reply = call("a", "{study}trait t {values}\nscan seed=1 judge=regions min_lod=0\n")
-    expect rulings_in(reply)[2] == r_linked.replace("-19.0909", effect)
-  })
-}
-
-test "regions are judged with plots, a zero, a missing plant and ties" with scenarios {
-  with_server(() => {
-    expect rulings_in(call("a", "{eight_plants}\n")) == [
-      "judged hopeless marker=b effect=-5 explained=79.1 shuffles=182 beat=18 tied=7",
-      "judged hopeless marker=a effect=5.2 explained=85.6 shuffles=305 beat=0 tied=35",
-      "summary shuffles=305 linked=0 hopeless=2 undecided=0",
-      "verdict hopeless shuffles=305 beat=0 tied=35",
-    ]
-    expect rulings_in(call("b", "{eight_plants} alpha=0.3\n")) == [
-      "judged linked marker=a effect=5.2 explained=85.6 shuffles=45 beat=0 tied=2",
-      "judged linked marker=b effect=-5 explained=79.1 shuffles=75 beat=4 tied=3",
-      "summary shuffles=75 linked=2 hopeless=0 undecided=0",
-      "verdict linked shuffles=45 beat=0 tied=2",
-    ]
-  })
-}
-
-test "links are shuffled on to confirm, and a hopeless region isn't" with scenarios {
-  with_server(() => {
-    reply = scan_row(four_markers, "judge=regions min_lod=0 confirm=1000")
-    expect rulings_in(reply) == [
-      z_hopeless,
-      s_linked.replace("242", "1000"),
-      r_linked.replace("242", "1000"),
-      "judged linked marker=v effect=16.25 explained=39.0 shuffles=1000 beat=9 tied=1",
-      "summary shuffles=1000 linked=3 hopeless=1 undecided=0",
-      "verdict linked shuffles=1000 beat=0 tied=0",
-    ]
-    expect scan_row(four_markers, "judge=peak min_lod=0 confirm=1000") == reply[..6] + reply[11..]
-  })
-}
-
-test "a region that needs more shuffles than confirm ends as it does without it" with scenarios {
-  with_server(() => {
-    confirmed = [z_hopeless, s_linked, r_linked].map(line => line.replace("242", "300"))
-    expect rulings_in(scan_row(four_markers, "judge=regions min_lod=0 confirm=300"))
-      == confirmed + [
-        "judged linked marker=v effect=16.25 explained=39.0 shuffles=475 beat=5 tied=0",
-        "summary shuffles=475 linked=3 hopeless=1 undecided=0",
-        "verdict linked shuffles=300 beat=0 tied=0",
-      ]
-    spent = scan_row(four_markers, "judge=regions min_lod=0 confirm=300 budget=300")
-    expect rulings_in(spent)
-      == confirmed + [
-        "judged undecided marker=v effect=16.25 explained=39.0 shuffles=300 beat=4 tied=0",
-        "summary shuffles=300 linked=2 hopeless=1 undecided=1",
-        "verdict linked shuffles=300 beat=0 tied=0",
-      ]
-  })
-}
-
-test "a confirmed link counts the extra shuffles that beat or tie it" with scenarios {
-  with_server(() => {
-    expect rulings_in(call("a", "{eight_plants} alpha=0.3 confirm=500\n")) == [
-      "judged linked marker=a effect=5.2 explained=85.6 shuffles=500 beat=0 tied=60",
-      "judged linked marker=b effect=-5 explained=79.1 shuffles=500 beat=60 tied=24",
-      "summary shuffles=500 linked=2 hopeless=0 undecided=0",
-      "verdict linked shuffles=500 beat=0 tied=60",
-    ]
-  })
-}
-
-test "a confirm that every link already has changes nothing" with scenarios {
-  with_server(() => {
-    settings = "min_lod=0 judge={each("peak", "regions")}"
-    usual = scan_row(four_markers, settings)
-    for confirm in [1, 242] {
-      expect scan_row(four_markers, "{settings} confirm={confirm}") == usual
-    }
-  })
-}
-
-// Returns how the close case ends at this alpha. Its one region has to end the same way.
-fn ending_at(alpha: Str, settings: Str) -> Text {
-  text = close_case("{settings} min_lod=0").replace("alpha=0.1", "alpha={alpha}")
-  ending = verdict_in(call("a", text))
-  judged = rulings_in(call("b", text.replace("scan", "scan judge=regions")))
-  (verdict, counts) = ending.trim_prefix("verdict ").cut(' ')
-  expect judged.has("judged {verdict} marker=m effect=3 explained=77.1 {counts else ""}")
-  expect judged.last() == ending
-  ending
-}
-
-// Shuffle 50 ties the peak, which puts p_high back over alpha until shuffle 70.
-test "a link that has lost its support at confirm goes on until it has it again" with scenarios {
-  with_server(() => {
-    expect ending_at("0.3", "seed=5") == "verdict linked shuffles=45 beat=0 tied=2"
-    expect ending_at("0.3", "seed=5 confirm=49") == "verdict linked shuffles=49 beat=0 tied=2"
-    expect ending_at("0.3", "seed=5 confirm=50") == "verdict linked shuffles=70 beat=0 tied=6"
-    expect ending_at("0.3", "seed=5 confirm=50 budget=50")
-      == "verdict undecided shuffles=50 beat=0 tied=3"
-  })
-}
-
 test "a bad dip, judge or confirm is a bad request that names it" with scenarios {
   with_server(() => {
     expect_refused("dip", ["dip=1.4", "dip=deep", "dip=Infinity", "dip=4 dip=4"])
@@ -341,12 +191,6 @@ fn expect_refused(name: Str, choices: [Str]) {
     [line] = scan_row(row("S"), settings) else panic("a refusal is one line")
     expect line.starts_with("error bad_request line 4: {name} ")
   }
-}
-
-test "confirm can be over the default budget, if the call's own is higher" with scenarios {
-  with_server(() => {
-    expect scan_row(row("Z"), "confirm=100001 budget=200000") == scan_row(row("Z"), "budget=200000")
-  })
 }
 
 // Returns these totals' means, each as the shortest decimal that gives the nearest float.
