@@ -1,22 +1,15 @@
 #!/usr/bin/env bash
 set -e
 # Fills the server with callers, two of whose calls would take minutes, and then hangs them all up.
-examples=$(dirname "$0")/../examples
+source "$(dirname "$0")/support/server.sh"
 
 if [ ! -r /proc/self/stat ]; then
   echo "there's no /proc to read the server's processor time from" >"$SKIP_FILE"
   exit 0
 fi
 
-fail() { echo "$1" >&2; exit 1; }
-
 # With few files, the server has room for few calls.
-mkfifo ready
-(ulimit -n 64; exec "$PROGRAM" --listen "127.0.0.1:$PORT" --workers 1) >ready &
-server=$!
-trap 'kill $server; wait $server' EXIT
-exec 4<ready
-read -r _ <&4
+max_files=64 start_server --workers 1
 
 # Fifty copies of each marker make a shuffle slow, and at this alpha the whole budget is needed.
 grep '^plots' "$examples/study.txt" >long_call
@@ -44,10 +37,6 @@ connect() { exec {caller}<>"/dev/tcp/127.0.0.1/$PORT"; }
 
 hang_up() { for caller in "$@"; do exec {caller}>&-; done; }
 
-scan_wilting() {
-  "$examples/scan.sh" "127.0.0.1:$PORT" "$examples/study.txt" "$examples/wilting.txt" seed=42 >reply
-}
-
 connect
 deaf=$caller
 cat long_call >&"$deaf"
@@ -65,11 +54,11 @@ while ((${#others[@]} < 64)); do
   if read -r -t 0.05 _ <&"$caller"; then break; fi
 done
 
-if scan_wilting; then fail "a full server took another call"; fi
+if scan_example wilting >reply; then fail "a full server took another call"; fi
 [ "$(cat reply)" = "error full the server has no room for another call" ] || fail "got: $(cat reply)"
 
 # A caller who's still sending is told the same.
-"$examples/scan.sh" "127.0.0.1:$PORT" <(timeout 30 yes '#') /dev/null | cmp - reply
+scan_files <(timeout 30 yes '#') /dev/null | cmp - reply
 if is_idle; then fail "the open calls aren't being worked on"; fi
 
 # Hanging up with lines unread resets the connection. A caller who has read them all looks, to the
@@ -83,4 +72,4 @@ until is_idle; do
   ((SECONDS < deadline)) || fail "the server is still shuffling for callers who hung up"
 done
 
-scan_wilting || fail "there's still no room: $(cat reply)"
+scan_example wilting >reply || fail "there's still no room: $(cat reply)"

@@ -1,18 +1,11 @@
 #!/usr/bin/env bash
 set -e
 # Tries the example client on what can go wrong while it sends a call.
-examples=$(dirname "$0")/../examples
+source "$(dirname "$0")/support/server.sh"
 
-fail() { echo "$1" >&2; exit 1; }
+start_server
 
-mkfifo ready
-"$PROGRAM" --listen "127.0.0.1:$PORT" >ready &
-server=$!
-trap 'kill $server; wait $server' EXIT
-exec 4<ready
-read -r _ <&4
-
-scan() { "$examples/scan.sh" "127.0.0.1:$PORT" "$@" seed=42 </dev/null; }
+scan() { scan_files "$@" seed=42 </dev/null; }
 
 # Prints a line, and then comments for half a minute, like a large study on a slow network.
 slow_study() {

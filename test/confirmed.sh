@@ -1,15 +1,9 @@
 #!/usr/bin/env bash
 set -e
 # Confirms the most links that a call can have, on a server with one worker.
+source "$(dirname "$0")/support/server.sh"
 
-fail() { echo "$1" >&2; exit 1; }
-
-mkfifo ready
-"$PROGRAM" --listen "127.0.0.1:$PORT" --workers 1 >ready &
-server=$!
-trap 'kill $server 2>/dev/null && wait $server' EXIT
-exec 4<ready
-read -r _ <&4
+start_server --workers 1
 
 # Sends a file as a call with these settings, and prints the reply.
 scan() {
@@ -53,9 +47,8 @@ done
 scan small confirm=1000 | cmp - alone
 
 # A link that's cut short isn't reported with the shuffles that it had.
-kill $server
-wait $server "${callers[@]}"
-trap - EXIT
+stop_server
+wait "${callers[@]}"
 for judge in peak regions; do
   [[ $(tail -n 1 $judge) == "error shutting_down "* ]] || fail "it ended with: $(tail -n 1 $judge)"
   if grep -q linked $judge; then fail "a link was reported before it was confirmed"; fi

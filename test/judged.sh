@@ -1,15 +1,9 @@
 #!/usr/bin/env bash
 set -e
 # Judges the most regions that a call can have, on a server with one worker.
+source "$(dirname "$0")/support/server.sh"
 
-fail() { echo "$1" >&2; exit 1; }
-
-mkfifo ready
-"$PROGRAM" --listen "127.0.0.1:$PORT" --workers 1 >ready &
-server=$!
-trap 'kill $server 2>/dev/null && wait $server' EXIT
-exec 4<ready
-read -r _ <&4
+start_server --workers 1
 
 # Sends a file as a call with these settings, and prints the reply.
 scan() {
@@ -77,9 +71,8 @@ done
 scan small min_lod=0 | cmp - alone
 
 # A shutdown leaves the lines that were sent, and adds no summary.
-kill $server
-wait $server $caller
-trap - EXIT
+stop_server
+wait $caller
 [[ $(tail -n 1 long) == "error shutting_down "* ]] || fail "it ended with: $(tail -n 1 long)"
 [ "$(grep -c '^judged' long)" = 99999 ] || fail "a decided region's line is missing"
 if grep -q '^summary\|^verdict' long; then fail "a call that was cut short got a summary"; fi

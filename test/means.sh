@@ -1,14 +1,9 @@
 #!/usr/bin/env bash
 set -e
 # Scans the means of the most plants that a call can have, and then whole numbers in proportion.
-examples=$(dirname "$0")/../examples
+source "$(dirname "$0")/support/server.sh"
 
-mkfifo ready
-"$PROGRAM" --listen "127.0.0.1:$PORT" >ready &
-server=$!
-trap 'kill $server; wait $server' EXIT
-exec 4<ready
-read -r _ <&4
+start_server
 
 # Each plant has 3 or 6 scores, and at most one of them is 99 and not 100, which makes ties.
 awk 'BEGIN {
@@ -31,7 +26,7 @@ awk 'BEGIN {
 }'
 
 scan() {
-  "$examples/scan.sh" "127.0.0.1:$PORT" study "$1" seed=1 min_lod=0 judge=regions \
+  scan_files study "$1" seed=1 min_lod=0 judge=regions \
     alpha=0.999 confirm=2000 budget=2000 | sed 's/ effect=[^ ]*//'
 }
 

@@ -1,19 +1,11 @@
 #!/usr/bin/env bash
 set -e
 # Pins an example's progress lines. A turn's length is never timed, so a seed has to repeat them too.
-examples=$(dirname "$0")/../examples
+source "$(dirname "$0")/support/server.sh"
 
-mkfifo ready
-"$PROGRAM" --listen "127.0.0.1:$PORT" >ready &
-server=$!
-trap 'kill $server; wait $server' EXIT
-exec 4<ready
-read -r _ <&4
+start_server
 
-progress() {
-  "$examples/scan.sh" "127.0.0.1:$PORT" "$examples/study.txt" "$examples/leaf_rolling.txt" \
-    seed=42 "$@" | grep '^progress'
-}
+progress() { scan_example leaf_rolling "$@" | grep '^progress'; }
 
 progress | diff - <(
   echo "progress shuffles=28144 beat=1355 tied=4"
