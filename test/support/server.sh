@@ -30,3 +30,39 @@ scan_files() { "$examples/scan.sh" "127.0.0.1:$PORT" "$@"; }
 
 # Scans the example trait with this name, at the seed that README.md uses and any other settings.
 scan_example() { scan_files "$examples/study.txt" "$examples/$1.txt" seed=42 "${@:2}"; }
+
+# Sends a file as a call with seed 1 and any other settings, and prints the reply. It's quicker than
+# the example client on a reply of 100,000 regions.
+send_call() {
+  exec 3<>"/dev/tcp/127.0.0.1/$PORT"
+  { cat "$1"; echo scan seed=1 "${@:2}"; } >&3
+  cat <&3
+}
+
+# Starts send_call in the background, with its reply going to the file that's named first.
+long_calls=()
+start_long_call() {
+  : >"$1"
+  send_call "${@:2}" >>"$1" &
+  long_calls+=($!)
+}
+
+# Waits up to a minute for a line like the pattern to reach a file, or else fails with the message.
+wait_for_line() {
+  local file=$1 pattern=$2 message=$3 deadline=$((SECONDS + 60))
+  until grep -q "$pattern" "$file"; do
+    ((SECONDS <= deadline)) || fail "$message"
+    sleep 0.1
+  done
+}
+
+# Stops the server during the long calls, and expects the reply in each of these files to say so.
+cut_long_calls_short() {
+  stop_server
+  wait "${long_calls[@]}"
+  local file last
+  for file in "$@"; do
+    last=$(tail -n 1 "$file")
+    [[ $last == "error shutting_down "* ]] || fail "it ended with: $last"
+  done
+}
