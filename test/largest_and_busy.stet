@@ -1,4 +1,5 @@
-// Tries the built server, for what a simulation can't show: work that takes time, and real sizes.
+// Tries the built server on the largest calls, on more calls than it has workers, and on a shutdown
+// in the middle of them. A simulation can't show those, since its work takes no time.
 // The server's path is in PROGRAM, and a free port is in PORT.
 import exec
 import net
