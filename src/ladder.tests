@@ -1,6 +1,6 @@
 import random
 import ./model
-import ./samples { gauges_of, trial_of }
+import ./samples { gauges_of, series_of }
 
 // Puts some of a field's markers on a ladder, and expects a batch to land on each open rung, or on
 // either side of it, as the plain model does.
@@ -14,10 +14,10 @@ fn expect_model_places(plants: [model.Plant], seed: u64, batch: Int) {
   low = rng.below(ladder.rung_count() / 2 + 1)
   high = ladder.rung_count() - rng.below(ladder.rung_count() / 4 + 1)
 
-  trial = trial_of(model.call_text(plants), seed)
+  series = series_of(model.call_text(plants), seed)
   var climb = Climb(ladder, low, high)
-  expect trial.run_batch(batch, (at, sums) => climb.see(at, sums))
-    == trial.run_batch(batch, (_, _) => {})
+  expect series.run_batch(batch, (at, sums) => climb.see(at, sums))
+    == series.run_batch(batch, (_, _) => {})
   for lane, place in climb.places {
     highest = model.highest(plants, seed, batch * batch_size + lane)
     for at in chosen.filter(at => low <= ladder.rung_of(at) < high) {

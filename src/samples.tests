@@ -2,7 +2,7 @@
 import ./gauges { Gauges }
 import ./request { Reader, Request }
 import ./survey { Survey }
-import ./trial { Trial }
+import ./series { Series }
 
 pub fn parse(call: Str) -> Request {
   var reader = Reader()
@@ -19,10 +19,10 @@ pub fn refusal(call: Str) -> Text {
   "accepted"
 }
 
-pub fn trial_of(call: Str, seed: u64) -> Trial {
+pub fn series_of(call: Str, seed: u64) -> Series {
   request = parse("{call}\nscan")
   plots = request.grouped().plots
-  Trial(request.study, plots, Survey(request.study.markers, plots), seed)
+  Series(request.study, plots, Survey(request.study.markers, plots), seed)
 }
 
 pub fn gauges_of(call: Str) -> Gauges {

@@ -94,13 +94,13 @@ pub fn Scorer.lod(self, score: Score) -> F64 {
   F64(@freedom) / 2.0 * ratio.log10()
 }
 
-// The whole numbers from `low` to `high`, of which there may be none.
-pub data Span { low: Int, high: Int }
+// The sums from `low` to `high`, of which there may be none.
+pub data SumRange { low: Int, high: Int }
 
-pub inline fn Span.excludes(self, sum: Int) -> Bool { (sum < @low) | (sum > @high) }
+pub inline fn SumRange.excludes(self, sum: Int) -> Bool { (sum < @low) | (sum > @high) }
 
 // The sums of a marker's B plants at which it scores less than the peak, or no more than it.
-pub data Limits { below: Span, below_or_tied: Span }
+pub data Limits { below: SumRange, below_or_tied: SumRange }
 
 pub fn Scorer.limits(self, marker: Score, peak: Score) -> Limits {
   // The marker equals the peak when gap² * peak.balance == target.
@@ -114,10 +114,10 @@ pub fn Scorer.limits(self, marker: Score, peak: Score) -> Limits {
 }
 
 // A gap is at most half of the largest possible total, so the ends are within 7.5e18 of zero.
-fn Scorer.sums_within(self, marker: Score, gap: Integer) -> Span {
+fn Scorer.sums_within(self, marker: Score, gap: Integer) -> SumRange {
   low = floor_div(gap.sub(marker.expected), @scale).neg().to_int()
   high = floor_div(gap.add(marker.expected), @scale).to_int()
-  Span { low: low else panic("it fits in an Int"), high: high else panic("it fits in an Int") }
+  SumRange { low: low else panic("it fits in an Int"), high: high else panic("it fits in an Int") }
 }
 
 fn floor_div(number: Integer, divisor: Integer) -> Integer {

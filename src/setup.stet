@@ -5,7 +5,7 @@ import ./replies
 import ./request { Grouped, Request }
 import ./scan { Scan }
 import ./survey { Survey }
-import ./trial { Trial }
+import ./series { Series }
 
 pub data Setup {
   opening: Text,       // the reply's first lines
@@ -15,14 +15,14 @@ pub data Setup {
 
 pub fn prepare(request: Request, seed: u64) -> Setup uses nothing {
   claim if succeeds {
-    result.scan.is_of(trial_for(request, seed), request.settings.rule)
+    result.scan.is_of(series_for(request, seed), request.settings.rule)
   }
 
   Request { study, settings, .. } = request
   Grouped { plots, unit } = request.grouped()
   survey = Survey(study.markers, plots)
   promising = regions.promising(study.markers, survey.scored, settings.min_lod, settings.dip)
-  scan = Scan(Trial(study, plots, survey, seed), settings.rule)
+  scan = Scan(Series(study, plots, survey, seed), settings.rule)
   opening = replies.opening(request, survey, promising, seed)
   Setup { opening, scan, findings: Findings { survey, regions: promising, unit } }
 }
@@ -38,9 +38,9 @@ pub proof fn regions_dont_matter(a: Request, b: Request, seed: u64) {
 }
 
 // The shuffles that a call is owed. Only claims use this.
-pub fn trial_for(request: Request, seed: u64) -> Trial uses nothing {
+pub fn series_for(request: Request, seed: u64) -> Series uses nothing {
   claim if succeeds { result.is_of(request.grouped().plots, seed) }
 
   plots = request.grouped().plots
-  Trial(request.study, plots, Survey(request.study.markers, plots), seed)
+  Series(request.study, plots, Survey(request.study.markers, plots), seed)
 }

@@ -1,13 +1,13 @@
 import ./model
-import ./samples { trial_of }
+import ./samples { series_of }
 
-fn Trial.outcomes(self, batch: Int) -> [Outcome; batch_size] {
+fn Series.outcomes(self, batch: Int) -> [Outcome; batch_size] {
   @run_batch(batch, (_, _) => {})
 }
 
 // Expects a batch to match the plain model, and returns its outcomes.
 fn checked_batch(plants: [model.Plant], seed: u64, batch: Int) -> [Outcome; batch_size] {
-  outcomes = trial_of(model.call_text(plants), seed).outcomes(batch)
+  outcomes = series_of(model.call_text(plants), seed).outcomes(batch)
   expect outcomes.map(outcome => "{outcome.name}")
     == model.outcomes(plants, seed, batch * batch_size, (batch + 1) * batch_size)
   outcomes
@@ -41,11 +41,11 @@ test "each kind of trait has shuffles on both sides of its peak in a field of re
 test "a tie at another marker is still a tie" {
   study = "plots n n n\nmarker a 1 0 BAA\nmarker b 1 1 BAB\nmarker c 2 0 AAB"
   values = each("0.7 0.1 0.1", "-999999999999999 999999999999999 999999999999999")
-  expect trial_of("{study}\ntrait t {values}", 1).outcomes(0).all(outcome => outcome is :tied)
+  expect series_of("{study}\ntrait t {values}", 1).outcomes(0).all(outcome => outcome is :tied)
 }
 
 test "no shuffle is below a peak of zero" {
-  outcomes = trial_of("plots n n n n\nmarker m 1 0 AABB\ntrait t 1 2 1 2", 1).outcomes(0)
+  outcomes = series_of("plots n n n n\nmarker m 1 0 AABB\ntrait t 1 2 1 2", 1).outcomes(0)
   expect outcomes.has(:tied) and outcomes.has(:beat) and not outcomes.has(:below)
 }
 
@@ -53,6 +53,6 @@ test "the largest sums don't overflow" {
   (most, odd) =
     each(("999999999999999", "-999999999999999"), ("-999999999999999", "999999999999999"))
   study = "plots {"n ".repeat(5_000)}\nmarker m 1 0 AA{"B".repeat(4_998)}"
-  trial = trial_of("{study}\ntrait t {odd} {odd} {"{most} ".repeat(4_998)}", 1)
-  expect trial.outcomes(0).all(outcome => outcome is :below)
+  series = series_of("{study}\ntrait t {odd} {odd} {"{most} ".repeat(4_998)}", 1)
+  expect series.outcomes(0).all(outcome => outcome is :below)
 }

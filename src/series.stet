@@ -5,7 +5,7 @@
 // Neighboring markers differ in few plants, so each sum is updated from the one before.
 import bitset { BitSet }
 import ./rows { Lanes, batch_size, deal }
-import ./score { Limits, Span }
+import ./score { Limits, SumRange }
 import ./study { Marker, Study }
 import ./sums { PlantBits, total }
 import ./survey { ScoredIndex, Survey }
@@ -14,7 +14,9 @@ import ./plot { Plot, are_separate }
 // How a shuffle's highest score, at any marker, compares with the real peak.
 pub type Outcome = below | tied | beat
 
-pub type Trial {
+// A call's endless series of shuffles, which its seed fixes. Any batch of them can be run at any
+// time, and it's a Scan that counts them.
+pub type Series {
   plots: List<Plot>,
   plant_count: Size,
   seed: u64,
@@ -33,7 +35,7 @@ pub type Trial {
 // A marker, as the measured plants that join and leave the B side after the marker before it.
 type Step { joining: PlantBits, leaving: PlantBits, limits: Limits, side: ProofOnly<BitSet> }
 
-pub fn Trial.new(study: Study, take plots: List<Plot>, survey: Survey, seed: u64) -> Trial {
+pub fn Series.new(study: Study, take plots: List<Plot>, survey: Survey, seed: u64) -> Series {
   proved require are_separate(plots)
   claim result.is_of(old plots, seed)
 
@@ -68,10 +70,10 @@ pub fn Trial.new(study: Study, take plots: List<Plot>, survey: Survey, seed: u64
   plant_count = study.plant_count()
   moves = steps.sum(step => step.joining.count() + step.leaving.count())
   batch_cost = 3_000 + 100 * plant_count + 400 * plots.size + 10 * steps.size + 3 * moves
-  Trial { plots, plant_count, seed, steps, batch_cost }
+  Series { plots, plant_count, seed, steps, batch_cost }
 }
 
-pub spec fn Trial.is_of(self, plots: [Plot], seed: u64) -> Bool {
+pub spec fn Series.is_of(self, plots: [Plot], seed: u64) -> Bool {
   @plots == plots and @seed == seed
 }
 
@@ -93,13 +95,13 @@ fn without(plants: BitSet, others: BitSet) -> PlantBits {
 
 // Runs the shuffles whose numbers start at `batch * batch_size`.
 // It shows `watch` each scored marker's sums.
-pub fn Trial.run_batch(self, batch: Int, watch: fn(ScoredIndex, Lanes)) -> [Outcome; batch_size] {
+pub fn Series.run_batch(self, batch: Int, watch: fn(ScoredIndex, Lanes)) -> [Outcome; batch_size] {
   claim every lane in 0..batch_size { result[lane] == @outcome(batch, lane) }
 
   compare_with_peak(@steps, deal(@plots, @plant_count, @seed, batch), watch)
 }
 
-pub spec fn Trial.outcome(self, batch: Int, lane: Int) -> Outcome {
+pub spec fn Series.outcome(self, batch: Int, lane: Int) -> Outcome {
   plain_outcome(@steps, deal(@plots, @plant_count, @seed, batch), lane)
 }
 
@@ -146,12 +148,12 @@ simd fn compare_with_peak(
   outcomes
 }
 
-inline fn mark_outside(span: Span, sums: Lanes, edit marks: Lanes) {
+inline fn mark_outside(range: SumRange, sums: Lanes, edit marks: Lanes) {
   claim every lane in 0..batch_size {
-    (marks[lane] != 0) == ((old marks)[lane] != 0 or is_outside(span, sums[lane]))
+    (marks[lane] != 0) == ((old marks)[lane] != 0 or is_outside(range, sums[lane]))
   }
 
-  for lane in 0..batch_size { marks[lane] |= Int(span.excludes(sums[lane])) }
+  for lane in 0..batch_size { marks[lane] |= Int(range.excludes(sums[lane])) }
 }
 
 // What a shuffle comes to if each marker's B plants are added up afresh.
@@ -168,7 +170,7 @@ spec fn passes(step: Step, rows: [Lanes], lane: Int) -> Bool {
   is_outside(step.limits.below_or_tied, total(rows, step.side, lane, rows.size))
 }
 
-spec fn is_outside(span: Span, sum: Int) -> Bool { not (span.low <= sum <= span.high) }
+spec fn is_outside(range: SumRange, sum: Int) -> Bool { not (range.low <= sum <= range.high) }
 
 spec fn is_measured(plots: [Plot], plant: Int) -> Bool {
   any plot in plots {
