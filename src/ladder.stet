@@ -1,7 +1,7 @@
 // The regions' different scores, in order, and where each shuffle's highest score lands among them.
 import masks
 import ./gauges { Gauges, Height, Point }
-import ./landings { Place, place_on }
+import ./landings { Place, place_on, rung_at_or_above }
 import ./rows { Lanes, batch_size }
 import ./survey { ScoredIndex }
 
@@ -26,8 +26,9 @@ pub fn Ladder.rung_of(self, at: ScoredIndex) -> Size {
   claim result < @rung_count()
 
   place = @place(@gauges.each[at].real_height())
-  if place != place_on(place / 2) { panic("a chosen marker is on a rung") }
-  place / 2
+  rung = rung_at_or_above(place)
+  if place != place_on(rung) { panic("a chosen marker is on a rung") }
+  rung
 }
 
 fn Ladder.place(self, height: Height) -> Place {
@@ -52,8 +53,10 @@ pub fn Climb.new(ladder: Ladder, low: Size, high: Size) -> Climb {
   Climb { ladder, high, places: [start; batch_size], bars: [ladder.bar(start, high); batch_size] }
 }
 
+// Returns the estimate that a shuffle in this place needs, to have a chance of a higher one.
 fn Ladder.bar(self, place: Place, high: Size) -> F64 {
-  if place / 2 < high { @rungs[place / 2].bar() } else { F64.infinity() }
+  rung = rung_at_or_above(place)
+  if rung < high { @rungs[rung].bar() } else { F64.infinity() }
 }
 
 // Takes in a scored marker's sum in each shuffle.

@@ -7,6 +7,13 @@ pub type Place = Size
 
 pub fn place_on(rung: Size) -> Place { 2 * rung + 1 }
 
+// Returns the rung that this place is on, or else the one that it's just under.
+pub fn rung_at_or_above(place: Place) -> Size {
+  claim place == place_on(result) or place == place_on(result) - 1
+
+  place / 2
+}
+
 // It has the tallies of the lowest and the highest open rung at hand.
 pub type Landings {
   pub readonly shuffles: Count = 0,

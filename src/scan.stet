@@ -5,7 +5,7 @@ import ./series { Outcome, Series }
 import ./verdict { Rule, Tally, Verdict }
 
 // About how many nanoseconds of work make a turn. It's estimated from the data and never timed, so
-// a seeded call's progress lines repeat too.
+// a seeded call's progress lines repeat too. Changing it would move them.
 const turn_cost = 50_000_000
 
 pub type Scan { series: Frozen<Series>, pub readonly rule: Rule, pub readonly tally: Tally }

@@ -68,9 +68,28 @@ pub fn Series.new(study: Study, take plots: List<Plot>, survey: Survey, seed: u6
   }
 
   plant_count = study.plant_count()
-  moves = steps.sum(step => step.joining.count() + step.leaving.count())
-  batch_cost = 3_000 + 100 * plant_count + 400 * plots.size + 10 * steps.size + 3 * moves
+  batch_cost = estimate_batch_cost(plant_count, plots.size, steps)
   Series { plots, plant_count, seed, steps, batch_cost }
+}
+
+// Rough nanoseconds for each part of a batch's work. They only have to be close enough that a turn
+// of any call takes about as long as another's.
+//
+// Don't tune them. With scan.stet's `turn_cost`, they set how many shuffles a turn has, so a change
+// would move the `progress` lines of seeds that people have published.
+const cost_per_batch = 3_000  // setting up, and counting its outcomes
+const cost_per_plant = 100    // shuffling its measurement and dealing it out, in every lane
+const cost_per_plot = 400     // making a list of its measurements, for every lane
+const cost_per_marker = 10    // comparing its sums with its limits, in all lanes at once
+const cost_per_move = 3       // adding or subtracting the row of a plant that changes sides
+
+fn estimate_batch_cost(plant_count: Size, plot_count: Size, steps: [Step]) -> Int {
+  moves = steps.sum(step => step.joining.count() + step.leaving.count())
+  cost_per_batch
+    + cost_per_plant * plant_count
+    + cost_per_plot * plot_count
+    + cost_per_marker * steps.size
+    + cost_per_move * moves
 }
 
 pub spec fn Series.is_of(self, plots: [Plot], seed: u64) -> Bool {
