@@ -8,7 +8,8 @@ pub data Region { best: ScoredIndex, from: F64, to: F64 }
 // Returns a region for each separate peak that reaches `min_lod`, strongest first.
 pub fn promising(markers: [Marker], scored: [Scored], min_lod: F64, dip: Dip) -> List<Region> {
   var regions = List<Region>()
-  for _, chromosome in by_chromosome(markers, scored) {
+  in_order = in_map_order(markers, scored)
+  for chromosome in in_order.chunks_by(at => markers[scored[at].marker].chromosome[..]) {
     curve = best_at_each_position(markers, scored, chromosome)
     for span in peaks.spans(curve.map(at => scored[at].lod), min_lod, dip) {
       regions.push(Region {
@@ -22,24 +23,25 @@ pub fn promising(markers: [Marker], scored: [Scored], min_lod: F64, dip: Dip) ->
   regions.sorted_by(region => -scored[region.best].lod)
 }
 
-// The chromosomes are in the order in which their first scored markers were sent.
-fn by_chromosome(markers: [Marker], scored: [Scored]) -> Map<Text, List<ScoredIndex>> {
-  var groups = Map<Text, List<ScoredIndex>>()
-  for at, entry in scored {
-    groups.get_or_insert(markers[entry.marker].chromosome, []).push(at)
-  }
-
-  groups
+// Sorts the markers by chromosome and then by position. The chromosomes go in the order in which
+// their first scored markers were sent. One sorted list takes less memory than a list for each.
+fn in_map_order(markers: [Marker], scored: [Scored]) -> List<ScoredIndex> {
+  var numbers = Map<Str, Size>()
+  chromosomes =
+    scored.map(entry => numbers.get_or_insert(markers[entry.marker].chromosome, numbers.size))
+  var order = List.filled_by(scored.size, at => ScoredIndex(at))
+  order.sort_by(at => (chromosomes[at], position(markers, scored[at])))
+  order
 }
 
-// Returns one marker for each position, in map order. Of those that tie, it's the first sent.
+// Takes a chromosome's markers in map order, and returns one for each position. Of those that tie,
+// it's the first sent.
 fn best_at_each_position(
   markers: [Marker],
   scored: [Scored],
   chromosome: [ScoredIndex],
 ) -> List<ScoredIndex> {
-  in_order = chromosome.sorted_by(at => position(markers, scored[at]))
-  in_order
+  chromosome
     .chunks_by(at => position(markers, scored[at]))
     .map(sharing => sharing.max_by(at => scored[at].lod) else panic("a position has a marker"))
 }
