@@ -1,11 +1,14 @@
 // Works out all that comes before a call's first shuffle.
+//
+// The plots, the unit, the survey and the regions are each worked out once, here, and handed on.
+// Only the markers' exact scores are worked out again, for the reason that `Survey.rescore` gives.
 import ./judging { Findings }
 import ./regions
 import ./replies
 import ./request { Grouped, Request }
 import ./scan { Scan }
-import ./survey { Survey }
 import ./series { Series }
+import ./survey { Survey }
 
 pub data Setup {
   opening: Text,       // the reply's first lines
