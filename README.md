@@ -138,6 +138,13 @@ Before you publish a region, know the limits:
 
 However many regions there are, a shuffle usually takes 10 to 40% longer than with `judge=peak`, or up to twice as long in a tiny study or on a processor without AVX-512. It took about four times as long where 100,000 different markers all tied in one shuffle of ten. Getting ready takes one more turn, which is about a second for the largest call.
 
+## Sharing a server
+
+The server is meant for people who trust one another, and it has two limits that matter when it's busy.
+
+- **One caller's long calls can fill it.** It has room for a fixed number of calls, and no quota for each caller. While they're all taken, everyone else gets `error full`. That can last over an hour if the calls are large and ask for millions of shuffles. The room is freed when that caller hangs up.
+- **The largest call can need more memory than the server allows for.** It takes as many calls as fit in half of its memory at 64 MiB each, but the largest call with `judge=regions` peaks at about 160 MiB. So many such calls at once could run it out of memory.
+
 ## What's proved
 
 The proofs are about the numbers that the server works out. Writing them into the reply is only tested.
