@@ -7,7 +7,7 @@ None.
 1. A measurement is never shuffled out of its growing plot, lost or doubled.
 2. A plant that I didn't measure is left out, and never counted as zero. Every plant that I did measure is used, even if it measured zero.
 3. My verdict says exactly how many shuffles ran, and how many of them beat or tied the real peak.
-4. The same call with the same seed gives me the same counts, however busy the server is, and a seed that I've published gives the reply that it gave before. `dip` and `judge` never change my `verdict` line, and `confirm=1` changes nothing. Rules 9 and 10 are the only exceptions for a published seed.
+4. The same call with the same seed gives me the same counts, however busy the server is, and a seed that I've published gives the counts that it gave before, apart from rules 9 and 10. `dip` and `judge` never change my `verdict` line, and `confirm=1` changes nothing.
 5. Shuffling stops as soon as my trait is decided, along with every region if I asked to have them judged, and its turns go to the calls that are still uncertain. The one exception is a link with `confirm=N`, which is shuffled on, so that no line says `linked` with fewer than N shuffles.
 6. I'm never told "linked" or "hopeless" unless the counts support it. If the budget runs out first, I'm told "undecided".
 7. Every separate peak that reaches `min_lod` gets exactly one region, which contains it. Two regions share at most an end.
