@@ -9,7 +9,7 @@ pub fn place_on(rung: Size) -> Place { 2 * rung + 1 }
 
 // Returns the rung that this place is on, or else the one that it's just under.
 pub fn rung_at_or_above(place: Place) -> Size {
-  claim place == place_on(result) or place == place_on(result) - 1
+  claim place == 2 * result + 1 or place == 2 * result
 
   place / 2
 }
