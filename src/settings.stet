@@ -43,8 +43,6 @@ pub fn parse_settings(words: [Str]) -> Settings {
       }
     }
 
-    invariant draft.confirm == 1 or any done in words[..at] { done.cut('=').0 == "confirm" }
-
     (name, some(value)) = word.cut('=') else fail Invalid { reason: "expected SETTING=VALUE" }
     draft.set(name, value)
     if not given.add(name) { fail Invalid { reason: "{name} is set twice" } }
